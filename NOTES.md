@@ -1,0 +1,20 @@
+# Notes
+
+## Open questions
+- **Should two messages without a Message-ID be the same when only their bodies match?** SPEC.md
+  says so, and the program follows it. So a nightly "backup OK", or notes that have a subject and an
+  empty body, collapse into one although their dates, senders and subjects differ. The report marks
+  each such copy "same body".
+- **Should a damaged first copy win?** SPEC.md says that the first copy's body survives, so it does,
+  even if it was cut short and a later copy with its Message-ID is whole.
+
+## Rules that must always hold
+1. No message goes missing: each one is written, or is listed as a duplicate of exactly one written
+   message.
+2. Messages with different Message-IDs are never collapsed, and nor is a message that has one with a
+   message that has none.
+3. Each message is written once, where it first appeared.
+4. A survivor has every flag and keyword of every copy, and no others, apart from deleted.
+5. A survivor is marked deleted only if every copy was.
+6. A survivor's body is the bytes of its first copy.
+7. My mailboxes are never changed, and I never get half of a merged file.
