@@ -18,3 +18,11 @@
 5. A survivor is marked deleted only if every copy was.
 6. A survivor's body is the bytes of its first copy.
 7. My mailboxes are never changed, and I never get half of a merged file.
+
+## Other rules
+- A fingerprint takes CR LF, LF and a lone CR for line endings, and tabs for spaces. It ignores blank
+  lines at the end of a body or a part, since mailboxes disagree about those.
+- Each part of a multipart is decoded by itself. Its boundaries, and its parts' headers apart from
+  Content-Transfer-Encoding, count as body. Charsets aren't converted.
+- A part that holds a NUL byte is binary, and is compared exactly once it's decoded.
+- Damaged Base64 or uuencode, and an unknown encoding, are compared undecoded.

@@ -1,0 +1,87 @@
+// The fingerprint of a message's body, which ignores line endings, trailing spaces and transfer
+// encoding, and nothing else.
+import sha256 { Sha256 }
+import system
+import extra/mime
+
+const line_breaks = ascii_set("\r\n")
+
+// `message` includes the header, which says how the body is encoded.
+pub fn of_body(message: [u8]) -> [u8; 32] {
+  // Problems can be ignored, because whatever isn't parsed into parts is hashed as it was sent.
+  (root, _) = mime.parse(message, mime.Limits { max_header_bytes: system.no_limit })
+  var hash = Sha256.new()
+  add_body(edit hash, message, root)
+  hash.digest()
+}
+
+fn add_body(edit hash: Sha256, message: [u8], part: mime.Part) {
+  if part.parts.is_empty() {
+    add_piece(edit hash, decoded(part) else part.body)
+    return
+  }
+
+  // The boundaries, the text around them and the parts' own headers all belong to the body.
+  var at = part.body_start
+  for child in part.parts {
+    add_piece(edit hash, message[at..child.start])
+    add_piece(edit hash, without_transfer_encoding(child.headers))
+    add_body(edit hash, message, child)
+    at = child.end
+  }
+
+  add_piece(edit hash, message[at..part.end])
+}
+
+// Each piece has its size in front, so that content can't pass for the start of the next piece.
+fn add_piece(edit hash: Sha256, content: [u8]) {
+  // Content with a NUL isn't text, so a byte in it that looks like a space or a CR is data.
+  piece = if content.has(0) { copy content } else { normalized(content) }
+  hash.add(u64(piece.size).be_bytes())
+  hash.add(piece)
+}
+
+// Ends each line in LF alone, without spaces or tabs before it, and drops those after the last
+// word.
+fn normalized(text: [u8]) -> List<u8> {
+  var out = List<u8>(), rest = text
+  while rest.find_in(line_breaks) is some(end) {
+    out.extend(without_trailing_spaces(rest[..end]))
+    out.push('\n')
+    rest = rest[end + if rest[end..].starts_with("\r\n") { 2 } else { 1 }..]
+  }
+
+  out.extend(without_trailing_spaces(rest))
+  while out.ends_with("\n") { _ = out.pop() }
+  out
+}
+
+fn without_trailing_spaces(line: [u8]) -> [u8] {
+  last = line.find_last_where(byte => byte is not ' ' | '\t') else return []
+  line[..last + 1]
+}
+
+fn without_transfer_encoding(headers: mime.Headers) -> List<u8> {
+  var kept = List<u8>()
+  for field in headers.fields() {
+    if not field.name.equals_no_case_ascii("content-transfer-encoding") { kept.extend(field.raw) }
+  }
+
+  kept
+}
+
+// Returns none if decoding would skip some of the body, since two messages may differ just there.
+fn decoded(part: mime.Part) -> List<u8>? {
+  match part.headers.transfer_encoding() {
+    // These keep whatever they can't decode.
+    :identity | :unknown | :quoted_printable => part.decoded_body_lossy()
+    :uuencode if not is_only_uuencoded(part.body) => none
+    :base64 | :uuencode => part.decoded_body_strict() catch _ { return none }
+  }
+}
+
+// The decoder skips any text before the `begin` line or after the `end` line.
+fn is_only_uuencoded(body: [u8]) -> Bool {
+  (_, after_end) = body.cut_bytes("\nend")
+  body.trim_start().starts_with("begin ") and after_end is some(rest) and rest.trim().is_empty()
+}

@@ -1,0 +1,116 @@
+import codec
+
+fn encoded(encoding: Str, body: Str) -> Text { "Content-Transfer-Encoding: {encoding}\n\n{body}" }
+
+fn multipart(parts: [Text], before: Str = "", after: Str = "") -> Text {
+  inside = parts.map(part => "--b\n{part}\n").join("")
+  "Content-Type: multipart/mixed; boundary=b\n\n{before}{inside}--b--\n{after}"
+}
+
+fn is_same(a: Str, b: Str) -> Bool { of_body(a) == of_body(b) }
+
+test "the header, line endings, trailing spaces and transfer encoding are ignored" {
+  other = each(
+    "Subject: other\n\ncafé\nnoir\n",
+    "\r\ncafé\r\nnoir\r\n",
+    "\ncafé\rnoir\r",
+    "\ncafé \t\nnoir  ",
+    "\ncafé\nnoir\n\n \n",
+    encoded("8bit", "café\nnoir\n"),
+    encoded("x-unheard-of", "café\nnoir\n"),
+    encoded("quoted-printable", "caf=C3=\n=A9=20\nnoir\n"),
+    encoded("BASE64", "Y2Fmw6kg\r\nDQpub2ly  \r\n"),
+  )
+  expect is_same("\ncafé\nnoir\n", other)
+}
+
+test "any other difference counts" {
+  other = each("", "a b", "A b\nc", "a  b\nc", "a b\n c", "a b\n\nc", "\na b\nc", "a bc")
+  expect not is_same("\na b\nc", "\n{other}")
+}
+
+test "each part is decoded, even in an attached message" {
+  plain = "\nhello"
+  base64 = encoded("base64", "aGVsbG8=")
+  attached = "Content-Type: message/rfc822\n\nSubject: a\n"
+  expect is_same(
+    multipart([plain, attached + plain]),
+    multipart([base64, attached + base64]).replace("\n", "\r\n"),
+  )
+}
+
+test "everything in a multipart counts" {
+  named = "Content-Type: text/plain; name=one\n\nb"
+  other = each(
+    multipart(["\na", named.replace("one", "two")]),
+    multipart(["\nA", named]),
+    multipart([named, "\na"]),
+    multipart(["\na", named, "\n"]),
+    multipart(["\na", named], before: "preamble\n"),
+    multipart(["\na", named], after: "epilogue\n"),
+  )
+  expect not is_same(multipart(["\na", named]), other)
+}
+
+test "binary content is compared exactly" {
+  expect is_same(encoded("base64", codec.base64("\0 \r\n")), encoded("binary", "\0 \r\n"))
+  expect not is_same(encoded("binary", "\0 \r\n"), encoded("binary", "\0\n"))
+}
+
+test "text that a decoder would skip still counts" {
+  uuencoded = "begin 644 a\n#86)C\n`\nend\n"
+  expect is_same(encoded("x-uuencode", uuencoded), "\nabc")
+  expect not is_same(encoded("x-uuencode", "Dear Ann\n{uuencoded}"), "\nabc")
+  expect not is_same(encoded("x-uuencode", "{uuencoded}The end\n"), "\nabc")
+  expect not is_same(encoded("base64", "aGk=\n!\n"), encoded("base64", "aGk=\n?\n"))
+  expect is_same(encoded("base64", "aGk=\n!\n"), encoded("base64", "aGk=\r\n! \r\n"))
+  expect is_same(encoded("quoted-printable", "a=zz=21"), "\na=zz!")
+}
+
+test "parts beyond the parser's limits still count" {
+  parts: List<Text> = List.filled_by(10_001, _ => "\na")
+  expect not is_same(multipart(parts + ["\nb"]), multipart(parts + ["\nc"]))
+
+  nested = "Content-Type: message/rfc822\n\n".repeat(200)
+  expect not is_same("{nested}\nb", "{nested}\nc")
+}
+
+table Line  | text: Str {
+  blank     | ""
+  word      | "word"
+  indented  | " word"
+  multipart | "Content-Type: multipart/mixed; boundary=b"
+  inner     | "Content-Type: multipart/digest; boundary=c"
+  attached  | "Content-Type: message/rfc822"
+  base64    | "Content-Transfer-Encoding: base64"
+  printable | "Content-Transfer-Encoding: quoted-printable"
+  next      | "--b"
+  last      | "--b--"
+  next_c    | "--c"
+  last_c    | "--c--"
+}
+
+test "a tangled multipart has the same fingerprint with either line ending" (lines: List<Line>) {
+  message = multipart([lines.map(line => line.text).join("\n")])
+  expect is_same(message, message.replace("\n", "\r\n"))
+}
+
+test "two texts match just when their lines do" (a: List<Letter>, b: List<Letter>) {
+  (first, second) = (a.map(it => it.text).join(""), b.map(it => it.text).join(""))
+  expect normalized(first) == plainly_normalized(first).bytes
+  expect is_same("\n{first}", encoded("base64", codec.base64(second)))
+    == (plainly_normalized(first) == plainly_normalized(second))
+}
+
+table Letter | text: Str {
+  a          | "a"
+  space      | " "
+  tab        | "\t"
+  cr         | "\r"
+  lf         | "\n"
+}
+
+fn plainly_normalized(text: Str) -> Text {
+  lines = text.replace("\r\n", "\n").replace("\r", "\n").split('\n')
+  lines.map(line => line.trim_end()).join("\n").trim_end()
+}
