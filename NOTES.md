@@ -26,3 +26,6 @@
   Content-Transfer-Encoding, count as body. Charsets aren't converted.
 - A part that holds a NUL byte is binary, and is compared exactly once it's decoded.
 - Damaged Base64 or uuencode, and an unknown encoding, are compared undecoded.
+- Message-IDs are compared byte for byte, in their own case, without folding, angle brackets or the
+  comments around those. A malformed one is compared whole. An empty one, such as `<>`, is no
+  Message-ID, and of several the first counts.
