@@ -29,3 +29,11 @@
 - Message-IDs are compared byte for byte, in their own case, without folding, angle brackets or the
   comments around those. A malformed one is compared whole. An empty one, such as `<>`, is no
   Message-ID, and of several the first counts.
+- The flags are seen, old, answered, flagged, draft and deleted. They and the keywords are read from
+  Status, X-Status, X-Keywords and Thunderbird's X-Mozilla fields, and written to the first three.
+  Thunderbird's forwarded mark becomes the keyword `$Forwarded`.
+- A survivor has its first copy's header, without what belonged to the old file: X-UID, X-IMAPbase,
+  Content-Length and the X-Mozilla fields.
+- Keywords keep their case. One that has a control character or isn't UTF-8 is percent-encoded.
+- A malformed header is repaired so that its body stays the same. It gets its blank line, and a line
+  that isn't a field is indented, or is named X-Stray-Line if there's no field for it to continue.

@@ -1,0 +1,129 @@
+// Reads and replaces the flags in a message's header.
+import extra/mbox
+import extra/mime
+import ./flags { Flags, Label }
+
+// The bit of X-Mozilla-Status with which Thunderbird marks a message as forwarded.
+const mozilla_forwarded = 0x1000
+
+const printable = ascii_set_where(byte => byte is '!'..='~')
+
+// Returns none for deleted, which isn't a label.
+table label_of(flag: mbox.Flag) -> Label? {
+  :seen     => :seen
+  :old      => :old
+  :answered => :answered
+  :flagged  => :flagged
+  :draft    => :draft
+  :deleted  => none
+}
+
+pub fn read_flags(message: [u8]) -> Flags {
+  var header = mbox.Message { bytes: repaired_fields(mime.Headers.parse(message)) }
+  keywords = read_keywords(mime.Headers.parse(header.bytes))
+  standard = header.take_flags().standard
+
+  var labels = Set.of(standard.filter_map(label_of))
+  for keyword in keywords { labels.add(:keyword(keyword)) }
+  Flags { labels, is_deleted: standard.has(:deleted) }
+}
+
+// `take_flags` reads keywords too, but it gives one name to those that aren't UTF-8, and it drops
+// Thunderbird's forwarded mark.
+fn read_keywords(headers: mime.Headers) -> List<Text> {
+  var keywords = List<Text>()
+  for field in headers.fields() {
+    name = field.name.lower_ascii()
+    if name is "x-keywords" | "x-mozilla-keys" {
+      spaced = field.value.replace(",", " ")
+      keywords.append(spaced.words().map(writable_keyword))
+    } else if name == "x-mozilla-status" and field.value.trim().parse_digits(16) is some(bits) {
+      if (bits & mozilla_forwarded) != 0 { keywords.push("$Forwarded") }
+    }
+  }
+
+  keywords
+}
+
+// `set_flags` only writes text, and would leave out a keyword that has a control character.
+fn writable_keyword(word: [u8]) -> Text {
+  if word.utf8() is some(text) and word.all(byte => byte >= 0x80 or printable.has(byte)) {
+    return text
+  }
+
+  word.percent_encode(printable)
+}
+
+// Returns the message with these flags in place of its own.
+pub fn with_flags(message: [u8], flags: Flags) -> List<u8> {
+  // The body comes through byte for byte.
+  claim result.ends_with(message[mime.Headers.parse(message).raw.size..])
+
+  headers = mime.Headers.parse(message)
+  var kept = mbox.Message { bytes: repaired_fields(headers) }
+  _ = kept.take_flags()
+
+  // Even an empty header gets a blank line, or `mbox.write` would look for fields in the body.
+  var ending = mbox.Message { bytes: line_ending(headers).bytes }
+  ending.set_flags(stored(flags))
+  kept.bytes + ending.bytes + message[headers.raw.size..]
+}
+
+fn stored(flags: Flags) -> mbox.Flags {
+  standard = mbox.Flag.all.filter(flag => {
+    if label_of(flag) is some(label) { flags.labels.has(label) } else { flags.is_deleted }
+  })
+
+  keywords =
+    flags.labels.filter_map(label => if label is :keyword(name) { copy name } else { none })
+  mbox.Flags { standard, keywords }
+}
+
+fn line_ending(headers: mime.Headers) -> Str {
+  if headers.raw.ends_with("\r\n") { "\r\n" } else { "\n" }
+}
+
+// Returns the header without its blank line. Where a malformed header ends depends on which fields
+// it has, so it's made well formed, or changing its flags could move lines into the body.
+fn repaired_fields(headers: mime.Headers) -> List<u8> {
+  fields = headers.fields()
+  lines = without_blank_line(headers.raw)
+
+  // A second "From " line may be left over from delivery. It comes before the first field.
+  var header = List<u8>()
+  add_repaired(edit header, lines[..lines.size - fields.sum(field => field.raw.size)], none)
+  for field in fields { add_repaired(edit header, field.raw, field.name) }
+  header
+}
+
+fn without_blank_line(header: [u8]) -> [u8] {
+  for blank in ["\r\n", "\n"] {
+    if header.strip_suffix(blank) is some(lines) and (lines.is_empty() or lines.ends_with("\n")) {
+      return lines
+    }
+  }
+
+  header
+}
+
+// A stray line, which neither starts a field nor is indented, continues the field before it. After
+// a field of flags it gets a name of its own instead, or it would be read as flags and then
+// removed.
+fn add_repaired(edit header: List<u8>, lines: [u8], field_name: Str?) {
+  for at, line in lines.split('\n').list() {
+    if line.is_empty() { continue }
+    if at > 0 and line[0] is not ' ' | '\t' {
+      can_continue = field_name is some(name) and not is_replaced_with_flags(name)
+      header.extend(if can_continue { " " } else { "X-Stray-Line: " })
+    }
+
+    header.extend(line)
+    header.push('\n')
+  }
+}
+
+fn is_replaced_with_flags(name: Str) -> Bool {
+  var probe = mbox.Message { bytes: concat([name, ":\n"]) }
+  _ = probe.take_flags()
+  probe.bytes.is_empty()
+}

@@ -1,0 +1,83 @@
+fn labeled(labels: [Label]) -> Flags { Flags { labels: Set.of(labels) } }
+
+fn body_of(message: [u8]) -> [u8] { message[mime.Headers.parse(message).raw.size..] }
+
+test "flags are read from the fields of mutt, Dovecot and Thunderbird" {
+  expect read_flags("Subject: a\n\nStatus: RO\n") == Flags {}
+  expect read_flags("Status: RO\nX-Status: AFT\n\n")
+    == labeled([:seen, :old, :answered, :flagged, :draft])
+  expect read_flags("X-Status: D\r\n\r\n") == Flags { is_deleted: true }
+  expect read_flags("X-Keywords: a,b\n\tcafé\nX-Mozilla-Keys: a $label1   \n\n")
+    == labeled([:keyword("a"), :keyword("b"), :keyword("café"), :keyword("$label1")])
+  expect read_flags("X-Mozilla-Status: 1009\n\n")
+    == Flags { ..labeled([:seen, :keyword("$Forwarded")]), is_deleted: true }
+}
+
+test "a keyword that can't be written as it is gets escaped, and stays distinct" {
+  expect read_flags(concat(["X-Keywords: caf", [0xe8], " caf", [0xe9], " a", [1], "\n\n"]))
+    == labeled([:keyword("caf%E8"), :keyword("caf%E9"), :keyword("a%01")])
+}
+
+test "any keyword that's read can be written" (value: List<u8>) {
+  flags = read_flags(concat(["X-Keywords: ", value, "\n\n"]))
+  expect read_flags(with_flags("\n", flags)) == flags
+}
+
+test "new flags replace the old ones, in the header's own line ending" {
+  flags = Flags { ..labeled([:keyword("b"), :draft, :seen, :keyword("a")]), is_deleted: true }
+  expect with_flags("Status: O\r\nX-UID: 7\r\nA: b\r\n\r\nStatus: O\r\n", flags)
+    == "A: b\r\nStatus: R\r\nX-Status: DT\r\nX-Keywords: b a\r\n\r\nStatus: O\r\n".bytes
+}
+
+test "a malformed header loses no line, and its text isn't taken for flags" {
+  message = "Subject: a\nwrapped\nX-Status: F\nDear Ann\nNote: b\n\nbody\n"
+  expect read_flags(message) == labeled([:flagged])
+  expect with_flags(message, Flags {})
+    == "Subject: a\n wrapped\nX-Stray-Line: Dear Ann\nNote: b\n\nbody\n".bytes
+}
+
+expect with_flags("no header\nContent-Length: 5\n", Flags {})
+  == "\nno header\nContent-Length: 5\n".bytes
+
+expect with_flags("From ann\n", labeled([:seen])) == "From ann\nStatus: R\n\n".bytes
+
+expect with_flags("From ann\nDear Ann\nA: b\n\n", Flags {})
+  == "From ann\nX-Stray-Line: Dear Ann\nA: b\n\n".bytes
+
+expect with_flags("A: b", labeled([:seen])) == "A: b\nStatus: R\n\n".bytes
+
+table Line  | text: Str {
+  blank     | ""
+  field     | "Subject: a"
+  open      | "Content-Type: text/plain;"
+  parameter | "charset=utf-8"
+  status    | "Status: RO"
+  deleted   | "X-Status: D"
+  keywords  | "X-Keywords: old"
+  length    | "Content-Length: 5"
+  stray     | "Dear Ann"
+  indented  | " more"
+  envelope  | "From ann@example.com Thu Jan  1 00:00:01 2015"
+  nameless  | ": a"
+  spaced    | "From : a"
+  lone_cr   | "\r"
+}
+
+test "whatever the header is like, the flags and the body read back" (
+  lines: List<Line>,
+  standard: List<mbox.Flag>,
+  has_keyword: Bool,
+  is_crlf: Bool,
+) {
+  ending = if is_crlf { "\r\n" } else { "\n" }
+  message = lines.map(line => "{line.text}{ending}").join("")
+  var flags = Flags { ..labeled(standard.filter_map(label_of)), is_deleted: standard.has(:deleted) }
+  if has_keyword { flags.labels.add(:keyword("new")) }
+
+  var file = List<u8>()
+  mbox.write(mbox.Message { bytes: with_flags(message, flags) }, edit file)
+  [written] = mbox.parse(file) else panic("one message was written")
+  expect read_flags(written.bytes) == flags
+  expect body_of(written.bytes) == body_of(message)
+  expect written.bytes.utf8_lossy().count("Dear Ann") == message.count("Dear Ann")
+}
