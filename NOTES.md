@@ -37,3 +37,9 @@
 - Keywords keep their case. One that has a control character or isn't UTF-8 is percent-encoded.
 - A malformed header is repaired so that its body stays the same. It gets its blank line, and a line
   that isn't a field is indented, or is named X-Stray-Line if there's no field for it to continue.
+- Inputs are read as mboxrd, and the output is written that way. A Content-Length that ends exactly
+  at a separator is believed, and that body is taken as unquoted. A body's bytes are those that an
+  mboxrd reader gets back, except that a last line without a line ending gets one.
+- A survivor's separator has its first copy's sender, and its date in UTC. If that date can't be
+  read, the Date field's is used, or else the start of 1970.
+- The "folder internal data" message of Dovecot and Alpine is merged like any other.

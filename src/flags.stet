@@ -9,6 +9,7 @@ pub fn Flags.merge(edit self, other: Flags) {
   claim every label: Label {
     @labels.has(label) == ((old @labels).has(label) or other.labels.has(label))
   }
+
   claim @is_deleted == (old @is_deleted and other.is_deleted)
 
   @labels.add_all(other.labels)

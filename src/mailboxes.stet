@@ -1,0 +1,88 @@
+// Reads the input mailboxes and writes the merged one. A later copy can change a survivor's flags,
+// and the mail may not fit in memory, so each input is read twice: to summarize it, and to copy it.
+import io
+import system
+import zone
+import extra/mbox
+import extra/mime
+import ./collapse { Fate, Summary }
+import ./flags { Flags }
+import ./header
+import ./identity
+
+pub data Input { name: Text, path: Path }
+
+// An input that has been read once. Its messages are at `start..end` among those of all the inputs.
+pub data Mailbox { input: Input, start: Size, end: Size }
+
+pub data Survey { mailboxes: List<Mailbox> = [], messages: List<Summary> = [] }
+
+pub data BadInput { name: Text, reason: Text }
+
+fn each_message<E>(input: Input, handle: fn(mbox.Message) fails E | BadInput) {
+  var file = io.reader(input.path) catch e { fail unreadable(input, e) }
+  var reader = mbox.Reader.new()
+  reader.max_message_bytes = system.no_limit
+  loop {
+    next = reader.next(() => file.next()) catch e {
+      fail match e {
+        io.Error(error) => unreadable(input, error)
+        mbox.FormatError(_) => BadInput { name: input.name, reason: "not an mbox file" }
+        mbox.TooLargeError(_) => panic("messages have no size limit")
+      }
+    }
+
+    handle(next else break)
+  }
+}
+
+fn unreadable(input: Input, error: io.Error) -> BadInput {
+  BadInput { name: input.name, reason: "{error.reason}" }
+}
+
+pub fn survey(inputs: [Input]) -> Survey {
+  var found = Survey {}
+  for input in inputs {
+    start = found.messages.size
+    each_message(input, message => {
+      found.messages.push(Summary {
+        identity: identity.of_message(message.bytes),
+        flags: header.read_flags(message.bytes),
+      })
+    })
+
+    found.mailboxes.push(Mailbox { input, start, end: found.messages.size })
+  }
+
+  found
+}
+
+// Saves the whole merged mailbox, or else leaves `output` as it was.
+pub fn save_survivors(output: Path, mailboxes: [Mailbox], fates: [Fate]) {
+  io.save_with(output, add => {
+    for mailbox in mailboxes {
+      var at = mailbox.start
+      each_message(mailbox.input, message => {
+        if fates[at] is :survives(flags) { add(stored(message, flags)) }
+        at += 1
+      })
+    }
+  })
+}
+
+fn stored(message: mbox.Message, flags: Flags) -> List<u8> {
+  survivor = mbox.Message {
+    bytes: header.with_flags(message.bytes, flags),
+    sender: message.sender,
+    received_at: message.received_at else sent_at(message.bytes),
+  }
+
+  var out = List<u8>()
+  mbox.write(survivor, edit out)
+  out
+}
+
+fn sent_at(message: [u8]) -> Moment? {
+  date = try mime.Headers.parse(message).get_text("date")
+  (try zone.parse_email_date(date)).moment()
+}
