@@ -4,8 +4,9 @@ import io
 import system
 import ./collapse
 import ./mailboxes { BadInput, Input }
+import ./report
 
-// Merges mbox files into one, collapsing the messages that are the same.
+// Merges mbox files into one, collapses duplicates, and lists the dropped copies.
 data Options {
   out: cli.File,  // the merged mbox file to write
   inputs: Files,  // the mbox files to merge, with the preferred copies first
@@ -17,12 +18,18 @@ Options is cli.Cli { out as "-o --out FILE", inputs as "MBOX" }
 
 const exit_bad_input: u8 = 2
 const exit_not_saved: u8 = 3
+const exit_report_lost: u8 = 101
+
+data ReportLost { reason: Text }
 
 fn run(options: Options) {
   inputs = options.inputs.map(file => Input { name: file.text(), path: file.path() })
   survey = mailboxes.survey(inputs)
   fates = collapse.collapse(survey.messages)
   mailboxes.save_survivors(options.out.path(), survey.mailboxes, fates)
+  io.with_stdout(add => report.write(survey, fates, add)) catch e {
+    fail ReportLost { reason: "{e.reason}" }
+  }
 }
 
 fn report_error(exit_code: u8, message: Str) -> u8 {
@@ -35,6 +42,9 @@ fn main() -> u8 {
     return match failure {
       BadInput(bad) => report_error(exit_bad_input, "{bad.name}: {bad.reason}")
       io.Error(error) => report_error(exit_not_saved, "can't save {error.unquoted()}")
+      ReportLost(lost) => {
+        report_error(exit_report_lost, "the merge is saved, but not all its report: {lost.reason}")
+      }
     }
   }
 

@@ -1,4 +1,5 @@
 // These tests run the real main on a simulated machine.
+import codec
 import server/scenarios { CommandResult, read_file, run_command, write_file }
 
 const separator = "From ann@example.com Thu Jan  1 00:00:01 2015\n"
@@ -76,5 +77,86 @@ test "nothing is written unless every input can be read" with scenarios {
 test "an output that can't be saved is reported" with scenarios {
   with_mailboxes("", "", () => {
     expect run_command("-o x/out a") == refusal(3, "can't save x/out: no such file or folder")
+  })
+}
+
+test "the report names each dropped copy and its survivor" with scenarios {
+  one = entry("Message-ID: <1\u{1b}[2J>\n", "x\n")
+  with_mailboxes(one + one + entry("", "hi\n"), entry("", "hi \n") + one, () => {
+    expect run_command("-o out a b") == CommandResult {
+      stdout: "a #2 merged into a #1 (output #1): same Message-ID <1\u{fffd}[2J>\n"
+        + "b #1 merged into a #3 (output #2): same body\n"
+        + "b #2 merged into a #1 (output #1): same Message-ID <1\u{fffd}[2J>\n"
+        + "5 messages read, 2 written, 3 dropped\n",
+    }
+  })
+}
+
+// Generated messages draw on few IDs and texts, so that they often overlap.
+type Id = one | two
+type Wording = hello | goodbye
+type Form = plain | crlf | padded | base64 | quoted_printable
+type Keyword = work | home
+
+data Sample {
+  id: Id?,
+  wording: Wording,
+  form: Form,
+  is_seen: Bool,
+  is_flagged: Bool,
+  is_deleted: Bool,
+  keyword: Keyword?,
+}
+
+// Writes `sample` with the flags that SPEC.md gives the survivor of `copies`.
+fn Sample.entry(self, copies: [Sample]) -> Text {
+  word = @wording.name
+  (encoding, body) = match @form {
+    :plain => ("7bit", "{word}\nAnn\n")
+    :crlf => ("7bit", "{word}\r\nAnn\r\n")
+    :padded => ("8bit", "{word}  \nAnn \n")
+    :base64 => ("base64", codec.base64("{word}\r\nAnn") + "\n")
+    :quoted_printable => ("quoted-printable", "{word}=20\n=41=\nnn\n")
+  }
+
+  var fields = "Content-Transfer-Encoding: {encoding}\n", letters = "", keywords = List<Keyword>()
+  if @id is some(id) { fields += "Message-ID: <{id}>\n" }
+  if copies.any(it => it.is_seen) { fields += "Status: R\n" }
+  if copies.any(it => it.is_flagged) { letters += "F" }
+  if copies.all(it => it.is_deleted) { letters += "D" }
+  if letters != "" { fields += "X-Status: {letters}\n" }
+  for keyword in copies.filter_map(it => it.keyword) { _ = keywords.push_unique(keyword) }
+  if keywords.size > 0 {
+    fields += "X-Keywords: {keywords.map(it => it.name).join(" ")}\n"
+  }
+
+  entry(fields, body)
+}
+
+fn Sample.is_same(self, other: Sample) -> Bool {
+  if @id is none and other.id is none { @wording == other.wording } else { @id == other.id }
+}
+
+test "the output and the report match a plain model" (a: List<Sample>, b: List<Sample>)
+    with scenarios {
+  samples = a + b
+  places = List.filled_by(a.size, n => "a #{n + 1}") + List.filled_by(b.size, n => "b #{n + 1}")
+  var merged = "", listing = "", written = List<Sample>()
+  for at, sample in samples {
+    if written.find_where(it => it.is_same(sample)) is some(position) {
+      first = samples.find_where(it => it.is_same(sample)) else panic("it's the same as itself")
+      why = if sample.id is some(id) { "Message-ID <{id}>" } else { "body" }
+      listing += "{places[at]} merged into {places[first]} (output #{position + 1}): same {why}\n"
+    } else {
+      written.push(sample)
+      merged += sample.entry(samples.filter(it => it.is_same(sample)))
+    }
+  }
+
+  listing += "{samples.size} {if samples.size == 1 { "message" } else { "messages" }} read, "
+  listing += "{written.size} written, {samples.size - written.size} dropped\n"
+  with_mailboxes(a.map(it => it.entry([it])).join(""), b.map(it => it.entry([it])).join(""), () => {
+    expect run_command("-o out a b") == CommandResult { stdout: listing }
+    expect read_file("out") == merged
   })
 }

@@ -22,6 +22,13 @@ printf 'From ann Thu Jan  1 00:00:01 2015\nMessage-ID: <1>\n\nhello\n\n' > a.mbo
 cp a.mbox b.mbox
 expect_exit 0 "$PROGRAM" -o merged.mbox a.mbox b.mbox
 cmp a.mbox merged.mbox
+expect_text out 'b.mbox #1 merged into a.mbox #1 (output #1): same Message-ID <1>'
+
+if [ -w /dev/full ]; then
+  expect_exit 101 sh -c '"$PROGRAM" -o unreported.mbox a.mbox > /dev/full'
+  expect_text err 'the merge is saved'
+  cmp a.mbox unreported.mbox
+fi
 
 expect_exit 2 "$PROGRAM" -o other.mbox missing
 expect_text err 'no such file or folder'
