@@ -43,3 +43,5 @@
 - A survivor's separator has its first copy's sender, and its date in UTC. If that date can't be
   read, the Date field's is used, or else the start of 1970.
 - The "folder internal data" message of Dovecot and Alpine is merged like any other.
+- Each input is read twice, so it has to be a regular file, and the merge fails if it changes between
+  the two readings. Inputs aren't locked.

@@ -1,6 +1,7 @@
 // Reads the input mailboxes and writes the merged one. A later copy can change a survivor's flags,
 // and the mail may not fit in memory, so each input is read twice: to summarize it, and to copy it.
 import io
+import sha256 { Sha256 }
 import system
 import zone
 import extra/mbox
@@ -13,27 +14,46 @@ import ./identity
 pub data Input { name: Text, path: Path }
 
 // An input that has been read once. Its messages are at `start..end` among those of all the inputs.
-pub data Mailbox { input: Input, start: Size, end: Size }
+pub data Mailbox { input: Input, start: Size, end: Size, digest: [u8; 32] }
 
 pub data Survey { mailboxes: List<Mailbox> = [], messages: List<Summary> = [] }
 
 pub data BadInput { name: Text, reason: Text }
 
-fn each_message<E>(input: Input, handle: fn(mbox.Message) fails E | BadInput) {
-  var file = io.reader(input.path) catch e { fail unreadable(input, e) }
-  var reader = mbox.Reader.new()
+// Returns a digest of the whole file.
+fn each_message<E>(input: Input, handle: fn(mbox.Message) fails E | BadInput) -> [u8; 32] {
+  var file = open(input), reader = mbox.Reader.new(), hash = Sha256.new()
   reader.max_message_bytes = system.no_limit
   loop {
-    next = reader.next(() => file.next()) catch e {
+    next = reader.next(() => {
+      chunk = try file.next()
+      hash.add(chunk)
+      chunk
+    }) catch e {
       fail match e {
+        io.Error { reason: :busy, .. } => changed(input)  // It got shorter while it was open.
         io.Error(error) => unreadable(input, error)
         mbox.FormatError(_) => BadInput { name: input.name, reason: "not an mbox file" }
         mbox.TooLargeError(_) => panic("messages have no size limit")
       }
     }
 
-    handle(next else break)
+    handle(next else return hash.digest())
   }
+}
+
+fn open(input: Input) -> io.Reader {
+  stat = io.stat(input.path) catch e { fail unreadable(input, e) }
+  if stat is some(found) and found.kind != :file {
+    // A pipe can't be read twice.
+    fail BadInput { name: input.name, reason: "not a regular file" }
+  }
+
+  io.reader(input.path) catch e { fail unreadable(input, e) }
+}
+
+fn changed(input: Input) -> BadInput {
+  BadInput { name: input.name, reason: "changed during the merge" }
 }
 
 fn unreadable(input: Input, error: io.Error) -> BadInput {
@@ -44,14 +64,14 @@ pub fn survey(inputs: [Input]) -> Survey {
   var found = Survey {}
   for input in inputs {
     start = found.messages.size
-    each_message(input, message => {
+    digest = each_message(input, message => {
       found.messages.push(Summary {
         identity: identity.of_message(message.bytes),
         flags: header.read_flags(message.bytes),
       })
     })
 
-    found.mailboxes.push(Mailbox { input, start, end: found.messages.size })
+    found.mailboxes.push(Mailbox { input, start, end: found.messages.size, digest })
   }
 
   found
@@ -62,10 +82,14 @@ pub fn save_survivors(output: Path, mailboxes: [Mailbox], fates: [Fate]) {
   io.save_with(output, add => {
     for mailbox in mailboxes {
       var at = mailbox.start
-      each_message(mailbox.input, message => {
+      digest = each_message(mailbox.input, message => {
+        if at == mailbox.end { fail changed(mailbox.input) }
         if fates[at] is :survives(flags) { add(stored(message, flags)) }
         at += 1
       })
+
+      // The fates go by position, so they only fit the very file that was surveyed.
+      if digest != mailbox.digest { fail changed(mailbox.input) }
     }
   })
 }

@@ -1,5 +1,6 @@
 // These tests run the real main on a simulated machine.
 import codec
+import sim
 import server/scenarios { CommandResult, read_file, run_command, write_file }
 
 const separator = "From ann@example.com Thu Jan  1 00:00:01 2015\n"
@@ -77,6 +78,29 @@ test "nothing is written unless every input can be read" with scenarios {
 test "an output that can't be saved is reported" with scenarios {
   with_mailboxes("", "", () => {
     expect run_command("-o x/out a") == refusal(3, "can't save x/out: no such file or folder")
+  })
+}
+
+test "a mailbox that changes during the merge is never mixed with its old self" with scenarios {
+  (x, y, z) = (entry("", "x\n"), entry("", "y\n"), entry("", "z\n"))
+  (rewritten, merged) =
+    each((x + y + z, x + y + z), (x + x + z, x + z), (x + x + y + z, x + y + z), (z, z))
+  with_mailboxes(x + x + y, "", () => {
+    operation = each(1..=40)
+    (result, change) = sim.pause_at_file_operation(
+      operation,
+      1m,
+      () => run_command("-o out a"),
+      _ => write_file("a", rewritten),
+    )
+
+    if operation == 40 { expect change is none }  // So no operation was left out.
+    if result.exit_code == 0 {
+      expect read_file("out") == x + y or read_file("out") == merged
+    } else {
+      expect result == refusal(2, "a: changed during the merge")
+      expect read_file("out") is none
+    }
   })
 }
 

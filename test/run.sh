@@ -33,5 +33,9 @@ fi
 expect_exit 2 "$PROGRAM" -o other.mbox missing
 expect_text err 'no such file or folder'
 
+mkfifo pipe
+expect_exit 2 "$PROGRAM" -o other.mbox pipe
+expect_text err 'pipe: not a regular file'
+
 expect_exit 0 "$PROGRAM" --help
 expect_text out usage
