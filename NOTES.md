@@ -45,3 +45,5 @@
 - The "folder internal data" message of Dovecot and Alpine is merged like any other.
 - Each input is read twice, so it has to be a regular file, and the merge fails if it changes between
   the two readings. Inputs aren't locked.
+- A new output can be read only by its owner. Without `--force`, its name is checked at the start and
+  just before it's saved, so only a file that appears in that last moment can be replaced.

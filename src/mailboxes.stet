@@ -18,7 +18,14 @@ pub data Mailbox { input: Input, start: Size, end: Size, digest: [u8; 32] }
 
 pub data Survey { mailboxes: List<Mailbox> = [], messages: List<Summary> = [] }
 
+pub data Output { path: Path, may_replace: Bool }
+
 pub data BadInput { name: Text, reason: Text }
+
+pub table BadOutput | message: Str {
+  is_input          | "is one of the inputs"
+  exists            | "already exists (--force replaces it)"
+}
 
 // Returns a digest of the whole file.
 fn each_message<E>(input: Input, handle: fn(mbox.Message) fails E | BadInput) -> [u8; 32] {
@@ -77,9 +84,20 @@ pub fn survey(inputs: [Input]) -> Survey {
   found
 }
 
+// An output that exists may be someone's mailbox, as in `mboxmerge -o *.mbox`.
+pub fn check_output(output: Output, inputs: [Input]) {
+  if not io.exists(output.path) { return }
+  for input in inputs {
+    is_input = io.is_same_file(input.path, output.path) catch e { fail unreadable(input, e) }
+    if is_input { fail BadOutput.is_input }
+  }
+
+  if not output.may_replace { fail BadOutput.exists }
+}
+
 // Saves the whole merged mailbox, or else leaves `output` as it was.
-pub fn save_survivors(output: Path, mailboxes: [Mailbox], fates: [Fate]) {
-  io.save_with(output, add => {
+pub fn save_survivors(output: Output, mailboxes: [Mailbox], fates: [Fate]) {
+  io.save_with(output.path, add => {
     for mailbox in mailboxes {
       var at = mailbox.start
       digest = each_message(mailbox.input, message => {
@@ -91,6 +109,9 @@ pub fn save_survivors(output: Path, mailboxes: [Mailbox], fates: [Fate]) {
       // The fates go by position, so they only fit the very file that was surveyed.
       if digest != mailbox.digest { fail changed(mailbox.input) }
     }
+
+    // A large merge takes minutes, and the name may have been taken meanwhile.
+    check_output(output, mailboxes.map(mailbox => mailbox.input))
   })
 }
 

@@ -1,7 +1,9 @@
 // These tests run the real main on a simulated machine.
 import codec
 import sim
-import server/scenarios { CommandResult, read_file, run_command, write_file }
+import server/scenarios {
+  CommandResult, check_all_or_nothing, check_concurrent, read_file, run_command, write_file,
+}
 
 const separator = "From ann@example.com Thu Jan  1 00:00:01 2015\n"
 
@@ -78,6 +80,44 @@ test "nothing is written unless every input can be read" with scenarios {
 test "an output that can't be saved is reported" with scenarios {
   with_mailboxes("", "", () => {
     expect run_command("-o x/out a") == refusal(3, "can't save x/out: no such file or folder")
+  })
+}
+
+test "only --force replaces a file, and never an input" with scenarios {
+  (x, y) = (entry("", "x\n"), entry("", "y\n"))
+  with_mailboxes(x, y, () => {
+    expect run_command("-o b a") == refusal(2, "b: already exists (--force replaces it)")
+    expect run_command("--force -o b a ./b") == refusal(2, "b: is one of the inputs")
+    expect read_file("b") == y
+    expect run_command("--force -o b a").exit_code == 0
+    expect read_file("b") == x
+  })
+}
+
+test "a file that appears while the inputs are read isn't replaced" with scenarios {
+  with_mailboxes(entry("", "x\n"), entry("", "y\n"), () => {
+    (result, _) = sim.pause_at_file_operation(
+      each(1..=10),
+      1m,
+      () => run_command("-o out a b"),
+      _ => write_file("out", "new"),
+    )
+
+    expect result == refusal(2, "out: already exists (--force replaces it)")
+    expect read_file("out") == "new"
+  })
+}
+
+test "whatever fails, the output is the old one or the whole new one" with scenarios {
+  with_mailboxes(entry("", "x\n") + entry("", "y\n"), entry("Status: R\n", "x\n"), () => {
+    if each(false, true) { write_file("out", entry("", "old\n")) }
+    check_all_or_nothing("--force -o out a b")
+  })
+}
+
+test "two merges into one file act as if one ran after the other" with scenarios {
+  with_mailboxes(entry("", "x\n"), entry("", "y\n"), () => {
+    check_concurrent("--force -o out a b", "--force -o out b a")
   })
 }
 

@@ -33,6 +33,16 @@ fi
 expect_exit 2 "$PROGRAM" -o other.mbox missing
 expect_text err 'no such file or folder'
 
+ls -l merged.mbox > mode
+expect_text mode '-rw-------'
+
+ln -s a.mbox symbolic
+ln a.mbox hard
+for link in symbolic hard; do
+  expect_exit 2 "$PROGRAM" --force -o "$link" a.mbox
+  expect_text err 'is one of the inputs'
+done
+
 mkfifo pipe
 expect_exit 2 "$PROGRAM" -o other.mbox pipe
 expect_text err 'pipe: not a regular file'
