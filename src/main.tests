@@ -151,7 +151,7 @@ test "the report names each dropped copy and its survivor" with scenarios {
       stdout: "a #2 merged into a #1 (output #1): same Message-ID <1\u{fffd}[2J>\n"
         + "b #1 merged into a #3 (output #2): same body\n"
         + "b #2 merged into a #1 (output #1): same Message-ID <1\u{fffd}[2J>\n"
-        + "5 messages read, 2 written, 3 dropped\n",
+        + "5 read, 2 written, 3 dropped\n",
     }
   })
 }
@@ -217,8 +217,7 @@ test "the output and the report match a plain model" (a: List<Sample>, b: List<S
     }
   }
 
-  listing += "{samples.size} {if samples.size == 1 { "message" } else { "messages" }} read, "
-  listing += "{written.size} written, {samples.size - written.size} dropped\n"
+  listing += "{samples.size} read, {written.size} written, {samples.size - written.size} dropped\n"
   with_mailboxes(a.map(it => it.entry([it])).join(""), b.map(it => it.entry([it])).join(""), () => {
     expect run_command("-o out a b") == CommandResult { stdout: listing }
     expect read_file("out") == merged

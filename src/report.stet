@@ -20,8 +20,7 @@ pub fn write<E>(survey: Survey, fates: [Fate], add: fn([u8]) fails E) {
     }
   }
 
-  total = fates.size.with_noun("message", "messages")
-  add("{total} read, {survivors.size} written, {fates.size - survivors.size} dropped\n")
+  add("{fates.size} read, {survivors.size} written, {fates.size - survivors.size} dropped\n")
 }
 
 fn reason(identity: Identity) -> Text {

@@ -1,0 +1,34 @@
+#!/bin/sh
+# Runs the built program, $PROGRAM, on many messages and on one very large one.
+set -eu
+
+# Prints the messages numbered from $1 up to $2. Every other one has a Message-ID. Those from $3 up
+# to $4 are seen.
+messages() {
+  awk -v from="$1" -v to="$2" -v seen_from="$3" -v seen_to="$4" 'BEGIN {
+    for (n = from; n < to; n++) {
+      print "From ann@example.com Thu Jan  1 00:00:01 2015"
+      print "Subject: number " n
+      if (n % 2) print "Message-ID: <" n "@example.com>"
+      if (seen_from <= n && n < seen_to) print "Status: R"
+      print "\nThis is message " n ".\n>From Ann\n"
+    }
+  }'
+}
+
+messages 0 200000 0 0 > a.mbox
+messages 100000 300000 100000 300000 > b.mbox
+"$PROGRAM" -o many.mbox a.mbox b.mbox > report
+messages 0 300000 100000 300000 | cmp - many.mbox
+[ "$(grep -c 'merged into' report)" = 100000 ]
+[ "$(tail -n 1 report)" = '400000 read, 300000 written, 100000 dropped' ]
+
+# This message is over the 256 MiB to which the mbox reader is limited by default.
+{
+  printf 'From ann@example.com Thu Jan  1 00:00:01 2015\nSubject: large\n\n'
+  yes 'One line of a very large message, with no Message-ID to know it by.' | head -n 4000000
+  echo
+} > large.mbox
+"$PROGRAM" -o one.mbox large.mbox large.mbox > report
+cmp large.mbox one.mbox
+[ "$(tail -n 1 report)" = '2 read, 1 written, 1 dropped' ]
