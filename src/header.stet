@@ -18,31 +18,47 @@ table label_of(flag: mbox.Flag) -> Label? {
   :deleted  => none
 }
 
-pub fn read_flags(message: [u8]) -> Flags {
-  var header = mbox.Message { bytes: repaired_fields(mime.Headers.parse(message)) }
-  keywords = read_keywords(mime.Headers.parse(header.bytes))
-  standard = header.take_flags().standard
+pub fn read_flags(message: [u8]) -> Flags { split(mime.Headers.parse(message)).1 }
 
-  var labels = Set.of(standard.filter_map(label_of))
-  for keyword in keywords { labels.add(:keyword(keyword)) }
-  Flags { labels, is_deleted: standard.has(:deleted) }
-}
+// Separates a header's flags from the rest of it, which is returned without its blank line. Where a
+// malformed header ends depends on which fields it has, so the rest is made well formed, or
+// changing its flags could move lines into the body.
+fn split(headers: mime.Headers) -> (List<u8>, Flags) {
+  fields = headers.fields()
+  lines = without_blank_line(headers.raw)
 
-// `take_flags` reads keywords too, but it gives one name to those that aren't UTF-8, and it drops
-// Thunderbird's forwarded mark.
-fn read_keywords(headers: mime.Headers) -> List<Text> {
-  var keywords = List<Text>()
-  for field in headers.fields() {
+  // A second "From " line may be left over from delivery. It comes before the first field.
+  before_fields = lines[..lines.size - fields.sum(field => field.raw.size)]
+  var rest = mbox.Message { bytes: repaired(before_fields, none) }, labels = Set<Label>()
+  for field in fields {
+    var field_lines = repaired(field.raw, field.name)
     name = field.name.lower_ascii()
     if name is "x-keywords" | "x-mozilla-keys" {
-      spaced = field.value.replace(",", " ")
-      keywords.append(spaced.words().map(writable_keyword))
-    } else if name == "x-mozilla-status" and field.value.trim().parse_digits(16) is some(bits) {
-      if (bits & mozilla_forwarded) != 0 { keywords.push("$Forwarded") }
+      for keyword in take_keywords(edit field_lines) { labels.add(:keyword(keyword)) }
+    } else if name == "x-mozilla-status" and is_forwarded(field.value) {
+      labels.add(:keyword("$Forwarded"))
     }
+
+    rest.bytes.append(field_lines)
   }
 
-  keywords
+  standard = rest.take_flags().standard
+  labels.extend(standard.filter_map(label_of))
+  (rest.bytes, Flags { labels, is_deleted: standard.has(:deleted) })
+}
+
+fn is_forwarded(mozilla_status: [u8]) -> Bool {
+  mozilla_status.trim().parse_digits(16) is some(bits) and (bits & mozilla_forwarded) != 0
+}
+
+// Removes the field of keywords with which `lines` begins. `take_flags` would read them too, but it
+// gives one name to those that aren't UTF-8, and takes minutes if a sender wrote a great many.
+fn take_keywords(edit lines: List<u8>) -> List<Text> {
+  headers = mime.Headers.parse(lines)
+  [field, ..] = headers.fields() else panic("the lines begin with a field")
+  lines.remove_range(0, field.raw.size)
+  spaced = field.value.replace(",", " ")
+  spaced.words().map(writable_keyword)
 }
 
 // `set_flags` only writes text, and would leave out a keyword that has a control character.
@@ -60,13 +76,12 @@ pub fn with_flags(message: [u8], flags: Flags) -> List<u8> {
   claim result.ends_with(message[mime.Headers.parse(message).raw.size..])
 
   headers = mime.Headers.parse(message)
-  var kept = mbox.Message { bytes: repaired_fields(headers) }
-  _ = kept.take_flags()
+  (kept, _) = split(headers)
 
   // Even an empty header gets a blank line, or `mbox.write` would look for fields in the body.
   var ending = mbox.Message { bytes: line_ending(headers).bytes }
   ending.set_flags(stored(flags))
-  kept.bytes + ending.bytes + message[headers.raw.size..]
+  kept + ending.bytes + message[headers.raw.size..]
 }
 
 fn stored(flags: Flags) -> mbox.Flags {
@@ -83,19 +98,6 @@ fn line_ending(headers: mime.Headers) -> Str {
   if headers.raw.ends_with("\r\n") { "\r\n" } else { "\n" }
 }
 
-// Returns the header without its blank line. Where a malformed header ends depends on which fields
-// it has, so it's made well formed, or changing its flags could move lines into the body.
-fn repaired_fields(headers: mime.Headers) -> List<u8> {
-  fields = headers.fields()
-  lines = without_blank_line(headers.raw)
-
-  // A second "From " line may be left over from delivery. It comes before the first field.
-  var header = List<u8>()
-  add_repaired(edit header, lines[..lines.size - fields.sum(field => field.raw.size)], none)
-  for field in fields { add_repaired(edit header, field.raw, field.name) }
-  header
-}
-
 fn without_blank_line(header: [u8]) -> [u8] {
   for blank in ["\r\n", "\n"] {
     if header.strip_suffix(blank) is some(lines) and (lines.is_empty() or lines.ends_with("\n")) {
@@ -109,7 +111,8 @@ fn without_blank_line(header: [u8]) -> [u8] {
 // A stray line, which neither starts a field nor is indented, continues the field before it. After
 // a field of flags it gets a name of its own instead, or it would be read as flags and then
 // removed.
-fn add_repaired(edit header: List<u8>, lines: [u8], field_name: Str?) {
+fn repaired(lines: [u8], field_name: Str?) -> List<u8> {
+  var header = List<u8>()
   for at, line in lines.split('\n').list() {
     if line.is_empty() { continue }
     if at > 0 and line[0] is not ' ' | '\t' {
@@ -120,6 +123,8 @@ fn add_repaired(edit header: List<u8>, lines: [u8], field_name: Str?) {
     header.extend(line)
     header.push('\n')
   }
+
+  header
 }
 
 fn is_replaced_with_flags(name: Str) -> Bool {

@@ -32,3 +32,12 @@ messages 0 300000 100000 300000 | cmp - many.mbox
 "$PROGRAM" -o one.mbox large.mbox large.mbox > report
 cmp large.mbox one.mbox
 [ "$(tail -n 1 report)" = '2 read, 1 written, 1 dropped' ]
+
+# A sender can write X-Keywords, so a great many keywords mustn't stall the merge.
+awk 'BEGIN {
+  printf "From ann@example.com Thu Jan  1 00:00:01 2015\nX-Keywords:"
+  for (n = 0; n < 300000; n++) printf " k%d", n
+  print "\n\nbody\n"
+}' > keywords.mbox
+"$PROGRAM" -o labeled.mbox keywords.mbox keywords.mbox > report
+cmp keywords.mbox labeled.mbox
