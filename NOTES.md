@@ -7,6 +7,8 @@
   each such copy "same body".
 - **Should a damaged first copy win?** SPEC.md says that the first copy's body survives, so it does,
   even if it was cut short and a later copy with its Message-ID is whole.
+- **Are Gmail's labels keywords?** They're taken not to be. X-Gmail-Labels is an ordinary field, so a
+  survivor has its first copy's, and those of later copies aren't added.
 
 ## Rules that must always hold
 1. No message goes missing: each one is written, or is listed as a duplicate of exactly one written
