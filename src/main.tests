@@ -10,13 +10,15 @@ const separator = "From ann@example.com Thu Jan  1 00:00:01 2015\n"
 // `header` is whole lines, and `body` is as it's stored.
 fn entry(header: Str, body: Str) -> Text { "{separator}{header}\n{body}\n" }
 
-fn with_mailboxes(a: Str, b: Str, scene: fn()) {
+// Each file is a name and its contents.
+fn with_files(files: [(Text, Text)], scene: fn()) {
   scenarios.run(main, autostart: false, () => {
-    write_file("a", a)
-    write_file("b", b)
+    for (name, contents) in files { write_file(name, contents) }
     scene()
   })
 }
+
+fn with_mailboxes(a: Str, b: Str, scene: fn()) { with_files([("a", a), ("b", b)], scene) }
 
 fn expect_merged(a: Str, b: Str, expected: Str) {
   with_mailboxes(a, b, () => {
@@ -71,6 +73,7 @@ test "nothing is written unless every input can be read" with scenarios {
   with_mailboxes(entry("", "hi\n"), "Subject: an .eml file\n\nhi\n", () => {
     expect run_command("-o out a x") == refusal(2, "x: no such file or folder")
     expect run_command("-o out a b") == refusal(2, "b: not an mbox file")
+    expect run_command("-o out a a a b") == refusal(2, "b: not an mbox file")
     expect run_command("-o out").exit_code == 2
     expect run_command("a").exit_code == 2
     expect read_file("out") is none
@@ -87,7 +90,10 @@ test "only --force replaces a file, and never an input" with scenarios {
   (x, y) = (entry("", "x\n"), entry("", "y\n"))
   with_mailboxes(x, y, () => {
     expect run_command("-o b a") == refusal(2, "b: already exists (--force replaces it)")
-    expect run_command("--force -o b a ./b") == refusal(2, "b: is one of the inputs")
+    for inputs in ["b a", "a ./b", "a a a b"] {
+      expect run_command("--force -o b {inputs}") == refusal(2, "b: is one of the inputs")
+    }
+
     expect read_file("b") == y
     expect run_command("--force -o b a").exit_code == 0
     expect read_file("b") == x
@@ -156,6 +162,20 @@ test "the report names each dropped copy and its survivor" with scenarios {
   })
 }
 
+test "every input is merged, in the order named, even past an empty one" with scenarios {
+  (x, y, z) = (entry("", "x\n"), entry("", "y\n"), entry("", "z\n"))
+  with_files([("a", z + entry("Status: R\n", "y\n")), ("b", x), ("c", ""), ("d", y + x)], () => {
+    expect run_command("-o out b c d a b") == CommandResult {
+      stdout: "d #2 merged into b #1 (output #1): same body\n"
+        + "a #2 merged into d #1 (output #2): same body\n"
+        + "b #1 merged into b #1 (output #1): same body\n"
+        + "6 read, 3 written, 3 dropped\n",
+    }
+
+    expect read_file("out") == x + entry("Status: R\n", "y\n") + z
+  })
+}
+
 // Generated messages draw on few IDs and texts, so that they often overlap.
 type Id = one | two
 type Wording = hello | goodbye
@@ -201,10 +221,16 @@ fn Sample.is_same(self, other: Sample) -> Bool {
   if @id is none and other.id is none { @wording == other.wording } else { @id == other.id }
 }
 
-test "the output and the report match a plain model" (a: List<Sample>, b: List<Sample>)
-    with scenarios {
-  samples = a + b
-  places = List.filled_by(a.size, n => "a #{n + 1}") + List.filled_by(b.size, n => "b #{n + 1}")
+type Mailboxes = List<List<Sample>> where 1 <= it.size <= 6
+
+test "the output and the report match a plain model" (inputs: Mailboxes) with scenarios {
+  var files = List<(Text, Text)>(), samples = List<Sample>(), places = List<Text>()
+  for at, input in inputs {
+    files.push(("in{at}", input.map(it => it.entry([it])).join("")))
+    samples.extend(input)
+    places.append(List.filled_by(input.size, n => "in{at} #{n + 1}"))
+  }
+
   var merged = "", listing = "", written = List<Sample>()
   for at, sample in samples {
     if written.find_where(it => it.is_same(sample)) is some(position) {
@@ -218,8 +244,10 @@ test "the output and the report match a plain model" (a: List<Sample>, b: List<S
   }
 
   listing += "{samples.size} read, {written.size} written, {samples.size - written.size} dropped\n"
-  with_mailboxes(a.map(it => it.entry([it])).join(""), b.map(it => it.entry([it])).join(""), () => {
-    expect run_command("-o out a b") == CommandResult { stdout: listing }
+  with_files(files, () => {
+    names = files.map(((name, _)) => name).join(" ")
+    expect run_command("-o out {names}") == CommandResult { stdout: listing }
     expect read_file("out") == merged
+    expect files.all(((name, contents)) => read_file(name) == contents)
   })
 }

@@ -1,5 +1,5 @@
 #!/bin/sh
-# Runs the built program, $PROGRAM, on many messages and on one very large one.
+# Runs the built program, $PROGRAM, on many messages, on many files and on one very large message.
 set -eu
 
 # Prints the messages numbered from $1 up to $2. Every other one has a Message-ID. Those from $3 up
@@ -22,6 +22,13 @@ messages 100000 300000 100000 300000 > b.mbox
 messages 0 300000 100000 300000 | cmp - many.mbox
 [ "$(grep -c 'merged into' report)" = 100000 ]
 [ "$(tail -n 1 report)" = '400000 read, 300000 written, 100000 dropped' ]
+
+# There are more mailboxes than the program may have open at once. Each overlaps the one before.
+mkdir folders
+for n in $(seq 100 399); do messages "$n" $((n + 2)) 0 0 > "folders/$n"; done
+(ulimit -n 128 && "$PROGRAM" -o folders.mbox folders/* > report)
+messages 100 401 0 0 | cmp - folders.mbox
+[ "$(tail -n 1 report)" = '600 read, 301 written, 299 dropped' ]
 
 # This message is over the 256 MiB to which the mbox reader is limited by default.
 {
