@@ -35,8 +35,9 @@
   Status, X-Status, X-Keywords and Thunderbird's X-Mozilla fields, and written to the first three.
   Thunderbird's forwarded mark becomes the keyword `$Forwarded`.
 - A survivor has its first copy's header, without what belonged to the old file: X-UID, X-IMAPbase,
-  Content-Length and the X-Mozilla fields.
-- Keywords keep their case. One that has a control character or isn't UTF-8 is percent-encoded.
+  Content-Length, X-Mozilla-Status, X-Mozilla-Status2 and X-Mozilla-Keys.
+- Keywords keep their case. One that has an ASCII control character or isn't UTF-8 is
+  percent-encoded.
 - A malformed header is repaired so that its body stays the same. It gets its blank line, and a line
   that isn't a field is indented, or is named X-Stray-Line if there's no field for it to continue.
 - Inputs are read as mboxrd, and the output is written that way. A Content-Length that ends exactly

@@ -13,9 +13,64 @@ test "flags are read from the fields of mutt, Dovecot and Thunderbird" {
     == Flags { ..labeled([:seen, :keyword("$Forwarded")]), is_deleted: true }
 }
 
+test "each of Thunderbird's marks is read by itself" {
+  (bits, flags) = each(
+    ("0000", Flags {}),
+    ("0001", labeled([:seen])),
+    ("0002", labeled([:answered])),
+    ("0004", labeled([:flagged])),
+    ("0008", Flags { is_deleted: true }),
+    ("0010", Flags {}),
+    ("1000", labeled([:keyword("$Forwarded")])),
+  )
+  expect read_flags("X-Mozilla-Status: {bits}\n\n") == flags
+}
+
+test "each letter stands for its own flag, when it's read and when it's written" {
+  (field, flags) = each(
+    ("Status: R", labeled([:seen])),
+    ("Status: O", labeled([:old])),
+    ("X-Status: A", labeled([:answered])),
+    ("X-Status: F", labeled([:flagged])),
+    ("X-Status: T", labeled([:draft])),
+    ("X-Status: D", Flags { is_deleted: true }),
+    ("X-Keywords: Work work", labeled([:keyword("Work"), :keyword("work")])),
+  )
+  expect read_flags("{field}\n\n") == flags
+  expect with_flags("\n", flags) == "{field}\n\n".bytes
+}
+
+test "what belonged to the old file is removed, with its folded lines" {
+  name = each(
+    "Status",
+    "X-Status",
+    "X-Keywords",
+    "X-UID",
+    "X-IMAPbase",
+    "Content-Length",
+    "X-Mozilla-Status",
+    "X-Mozilla-Status2",
+    "X-Mozilla-Keys",
+  )
+  spelling = each(name, name.lower_ascii(), "{name} \t")
+  expect with_flags("A: b\n{spelling}: 1\n 2\nC: d\n\n", Flags {}) == "A: b\nC: d\n\n".bytes
+}
+
+test "any other field is kept, and isn't read as flags" {
+  name = each("X-Gmail-Labels", "Keywords", "X-UIDL", "X-IMAP", "X-Mozilla-Draft-Info", "Status-2")
+  message = "{name}: RD\n Status: R\n\n"
+  expect read_flags(message) == Flags {}
+  expect with_flags(message, Flags {}) == message.bytes
+}
+
 test "a keyword that can't be written as it is gets escaped, and stays distinct" {
   expect read_flags(concat(["X-Keywords: caf", [0xe8], " caf", [0xe9], " a", [1], "\n\n"]))
     == labeled([:keyword("caf%E8"), :keyword("caf%E9"), :keyword("a%01")])
+}
+
+test "a space or a control character beyond ASCII is part of its keyword" {
+  message = "X-Keywords: a{each("\u{85}", "\u{a0}", "\u{2028}")}b\n\n"
+  expect with_flags(message, read_flags(message)) == message.bytes
 }
 
 test "any keyword that's read can be written" (value: List<u8>) {

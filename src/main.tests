@@ -1,6 +1,7 @@
 // These tests run the real main on a simulated machine.
 import codec
 import sim
+import extra/mbox
 import server/scenarios {
   CommandResult, check_all_or_nothing, check_concurrent, read_file, run_command, write_file,
 }
@@ -58,9 +59,51 @@ test "a file that was cut short doesn't run into the next one" with scenarios {
   expect_merged("{separator}\ncut sh", entry("", "b\n"), entry("", "cut sh\n") + entry("", "b\n"))
 }
 
-test "a separator without a readable date gets the header's" with scenarios {
-  date = "Date: Thu, 1 Jan 2015 01:00:01 +0100\n"
-  expect_merged("From ann@example.com\n{date}\nhi\n", "", entry(date, "hi\n"))
+test "a separator keeps its own date if it's readable, or else gets the header's" with scenarios {
+  date = "Date: Mon, 2 Feb 2009 01:00:00 +0100\n"
+  (stamp, header, expected) = each(
+    (" Thu Jan  1 00:00:01 2015", date, "Thu Jan  1 00:00:01 2015"),
+    (" Thu Jan  1 00:00:01 +0200 2015", date, "Wed Dec 31 22:00:01 2014"),
+    (" Thu Jan  1 00:00:00 1970", date, "Thu Jan  1 00:00:00 1970"),
+    ("", date, "Mon Feb  2 00:00:00 2009"),
+    ("", "Date: last week\n", "Thu Jan  1 00:00:00 1970"),
+    ("", "", "Thu Jan  1 00:00:00 1970"),
+  )
+
+  // The later copy's sender and dates don't count, even where the first has none.
+  expect_merged(
+    "From bob@example.com{stamp}\n{header}\nhi\n",
+    entry("Date: Tue, 3 Mar 2020 00:00:00 +0000\n", "hi\n"),
+    "From bob@example.com {expected}\n{header}\nhi\n\n",
+  )
+}
+
+test "a folder's internal data is merged like any other message" with scenarios {
+  header = "From: Mail System Internal Data <MAILER-DAEMON@example.com>\n"
+    + "Subject: DON'T DELETE THIS MESSAGE -- FOLDER INTERNAL DATA\n"
+    + "Message-ID: <1420070401@example.com>\nX-IMAP: 1420070401 0000000002\nStatus: RO\n"
+  folder_data = entry(header, "This text is part of the internal format of your mail folder.\n")
+  expect mbox.parse(folder_data)[0].is_folder_data()
+
+  (x, y) = (entry("", "x\n"), entry("", "y\n"))
+  with_mailboxes(folder_data + x, folder_data + y, () => {
+    expect run_command("-o out a b") == CommandResult {
+      stdout: "b #1 merged into a #1 (output #1): same Message-ID <1420070401@example.com>\n"
+        + "4 read, 3 written, 1 dropped\n",
+    }
+
+    expect read_file("out") == folder_data + x + y
+  })
+}
+
+test "a message with no header, no body or neither is still a message" with scenarios {
+  with_mailboxes(separator + entry("", "x\n"), separator + "Message-ID: <1>\n" + separator, () => {
+    expect run_command("-o out a b") == CommandResult {
+      stdout: "b #2 merged into a #1 (output #1): same body\n4 read, 3 written, 1 dropped\n",
+    }
+
+    expect read_file("out") == entry("", "") + entry("", "x\n") + entry("Message-ID: <1>\n", "")
+  })
 }
 
 test "empty mailboxes merge into an empty one" with scenarios { expect_merged("", "", "") }
