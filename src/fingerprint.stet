@@ -3,6 +3,7 @@
 import sha256 { Sha256 }
 import system
 import extra/mime
+import ./header
 
 const line_breaks = ascii_set("\r\n")
 
@@ -61,13 +62,25 @@ fn without_trailing_spaces(line: [u8]) -> [u8] {
   line[..last + 1]
 }
 
+// Keeps the lines that aren't fields, since they may be text that was taken for the header.
 fn without_transfer_encoding(headers: mime.Headers) -> List<u8> {
-  var kept = List<u8>()
-  for field in headers.fields() {
-    if not field.name.equals_no_case_ascii("content-transfer-encoding") { kept.extend(field.raw) }
+  fields = headers.fields()
+  var kept = copy header.before_fields(headers, fields)
+  for field in fields {
+    is_encoding = field.name.equals_no_case_ascii("content-transfer-encoding")
+    kept.extend(if is_encoding { from_first_stray_line(field.raw) } else { field.raw })
   }
 
   kept
+}
+
+// Skips a field's first line, and the indented lines that continue it.
+fn from_first_stray_line(field: [u8]) -> [u8] {
+  for at in 1..field.size {
+    if field[at - 1] == '\n' and field[at] is not ' ' | '\t' { return field[at..] }
+  }
+
+  []
 }
 
 // Returns none if decoding would skip some of the body, since two messages may differ just there.
@@ -80,8 +93,10 @@ fn decoded(part: mime.Part) -> List<u8>? {
   }
 }
 
-// The decoder skips any text before the `begin` line or after the `end` line.
+// The decoder skips any text before the `begin` line, even if that text starts with "begin" too,
+// and any after the `end` line.
 fn is_only_uuencoded(body: [u8]) -> Bool {
-  (_, after_end) = body.cut_bytes("\nend")
-  body.trim_start().starts_with("begin ") and after_end is some(rest) and rest.trim().is_empty()
+  trimmed = body.trim_start()
+  if not trimmed.starts_with("begin ") or trimmed.contains("\nbegin") { return false }
+  trimmed.cut_bytes("\nend") is (_, some(after_end)) and after_end.trim().is_empty()
 }

@@ -52,6 +52,20 @@ test "everything in a multipart counts" {
   expect not is_same(multipart(["\na", named]), other)
 }
 
+test "a line in a part's header that isn't a field counts" {
+  part = each(
+    "Content-Type: message/rfc822\n\nFrom Ann\nSubject: a\n\nb",
+    "Content-Transfer-Encoding: 7bit\nPay Ann\nNote: a\n\nb",
+    "Content-Transfer-Encoding: 7bit\nPay\n Ann\nNote: a\n\nb",
+  )
+  expect not is_same(multipart([part]), multipart([part.replace("Ann", "Bob")]))
+}
+
+test "a part's transfer encoding is ignored even if it's folded" {
+  folded = "Content-Transfer-Encoding:\n\tbase64\nA: b\n\naGk="
+  expect is_same(multipart(["A: b\n\nhi"]), multipart([folded]))
+}
+
 test "binary content is compared exactly" {
   expect is_same(encoded("base64", codec.base64("\0 \r\n")), encoded("binary", "\0 \r\n"))
   expect not is_same(encoded("binary", "\0 \r\n"), encoded("binary", "\0\n"))
@@ -61,6 +75,7 @@ test "text that a decoder would skip still counts" {
   uuencoded = "begin 644 a\n#86)C\n`\nend\n"
   expect is_same(encoded("x-uuencode", uuencoded), "\nabc")
   expect not is_same(encoded("x-uuencode", "Dear Ann\n{uuencoded}"), "\nabc")
+  expect not is_same(encoded("x-uuencode", "begin with Ann\n{uuencoded}"), "\nabc")
   expect not is_same(encoded("x-uuencode", "{uuencoded}The end\n"), "\nabc")
   expect not is_same(encoded("base64", "aGk=\n!\n"), encoded("base64", "aGk=\n?\n"))
   expect is_same(encoded("base64", "aGk=\n!\n"), encoded("base64", "aGk=\r\n! \r\n"))
@@ -84,6 +99,9 @@ table Line  | text: Str {
   attached  | "Content-Type: message/rfc822"
   base64    | "Content-Transfer-Encoding: base64"
   printable | "Content-Transfer-Encoding: quoted-printable"
+  uuencode  | "Content-Transfer-Encoding: x-uuencode"
+  begin     | "begin 644 a"
+  end       | "`\nend"
   next      | "--b"
   last      | "--b--"
   next_c    | "--c"
@@ -93,6 +111,14 @@ table Line  | text: Str {
 test "a tangled multipart has the same fingerprint with either line ending" (lines: List<Line>) {
   message = multipart([lines.map(line => line.text).join("\n")])
   expect is_same(message, message.replace("\n", "\r\n"))
+}
+
+// Whatever the parser makes of it, a line that's left out of the hash could cost a message.
+test "a word counts wherever it is in a tangled multipart" (before: List<Line>, after: List<Line>) {
+  line = each("Pay Ann", "From Ann", "Note: Ann", "begin with Ann")
+  lines = before.map(it => it.text) + [line] + after.map(it => it.text)
+  part = each("", "Content-Type: message/rfc822\n\n") + lines.join("\n")
+  expect not is_same(multipart([part]), multipart([part.replace("Ann", "Bob")]))
 }
 
 test "two texts match just when their lines do" (a: List<Letter>, b: List<Letter>) {

@@ -25,11 +25,8 @@ pub fn read_flags(message: [u8]) -> Flags { split(mime.Headers.parse(message)).1
 // changing its flags could move lines into the body.
 fn split(headers: mime.Headers) -> (List<u8>, Flags) {
   fields = headers.fields()
-  lines = without_blank_line(headers.raw)
-
-  // A second "From " line may be left over from delivery. It comes before the first field.
-  before_fields = lines[..lines.size - fields.sum(field => field.raw.size)]
-  var rest = mbox.Message { bytes: repaired(before_fields, none) }, labels = Set<Label>()
+  var rest = mbox.Message { bytes: repaired(before_fields(headers, fields), none) }
+  var labels = Set<Label>()
   for field in fields {
     var field_lines = repaired(field.raw, field.name)
     name = field.name.lower_ascii()
@@ -45,6 +42,13 @@ fn split(headers: mime.Headers) -> (List<u8>, Flags) {
   standard = rest.take_flags().standard
   labels.extend(standard.filter_map(label_of))
   (rest.bytes, Flags { labels, is_deleted: standard.has(:deleted) })
+}
+
+// A "From " line may be left over from delivery. It comes before the first of the header's
+// `fields`.
+pub fn before_fields(headers: mime.Headers, fields: [mime.Field]) -> [u8] {
+  lines = without_blank_line(headers.raw)
+  lines[..lines.size - fields.sum(field => field.raw.size)]
 }
 
 fn is_forwarded(mozilla_status: [u8]) -> Bool {
