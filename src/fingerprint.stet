@@ -68,19 +68,10 @@ fn without_transfer_encoding(headers: mime.Headers) -> List<u8> {
   var kept = copy header.before_fields(headers, fields)
   for field in fields {
     is_encoding = field.name.equals_no_case_ascii("content-transfer-encoding")
-    kept.extend(if is_encoding { from_first_stray_line(field.raw) } else { field.raw })
+    kept.extend(if is_encoding { header.cut_at_stray_line(field.raw).1 } else { field.raw })
   }
 
   kept
-}
-
-// Skips a field's first line, and the indented lines that continue it.
-fn from_first_stray_line(field: [u8]) -> [u8] {
-  for at in 1..field.size {
-    if field[at - 1] == '\n' and field[at] is not ' ' | '\t' { return field[at..] }
-  }
-
-  []
 }
 
 // Returns none if decoding would skip some of the body, since two messages may differ just there.

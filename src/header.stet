@@ -1,7 +1,8 @@
 // Reads and replaces the flags in a message's header.
 import extra/mbox
 import extra/mime
-import ./flags { Flags, Label }
+import ./flags { Flags, Keyword, Label }
+import ./plain_reader { is_header_line }
 
 // The bit of X-Mozilla-Status with which Thunderbird marks a message as forwarded.
 const mozilla_forwarded = 0x1000
@@ -18,30 +19,161 @@ table label_of(flag: mbox.Flag) -> Label? {
   :deleted  => none
 }
 
-pub fn read_flags(message: [u8]) -> Flags { split(mime.Headers.parse(message)).1 }
-
-// Separates a header's flags from the rest of it, which is returned without its blank line. Where a
-// malformed header ends depends on which fields it has, so the rest is made well formed, or
-// changing its flags could move lines into the body.
-fn split(headers: mime.Headers) -> (List<u8>, Flags) {
-  fields = headers.fields()
-  var rest = mbox.Message { bytes: repaired(before_fields(headers, fields), none) }
-  var labels = Set<Label>()
-  for field in fields {
-    var field_lines = repaired(field.raw, field.name)
+pub fn read_flags(message: [u8]) -> Flags {
+  headers = mime.Headers.parse(message)
+  var labels = Set<Label>(), flag_fields = mbox.Message { bytes: [] }
+  for field in headers.fields() {
+    if not is_replaced(field.raw) { continue }
+    (own_lines, _) = cut_at_stray_line(field.raw)
+    value = own_lines.cut(':').1 else panic("a field has a colon")
     name = field.name.lower_ascii()
     if name is "x-keywords" | "x-mozilla-keys" {
-      for keyword in take_keywords(edit field_lines) { labels.add(:keyword(keyword)) }
-    } else if name == "x-mozilla-status" and is_forwarded(field.value) {
-      labels.add(:keyword("$Forwarded"))
+      // `take_flags` would read these too, but it gives one name to those that aren't UTF-8, and
+      // takes minutes if a sender wrote a great many.
+      spaced = value.replace(",", " ")
+      for word in spaced.words() { labels.add(:keyword(writable_keyword(word))) }
+      continue
     }
 
-    rest.bytes.append(field_lines)
+    if name == "x-mozilla-status" and is_forwarded(value) { labels.add(:keyword("$Forwarded")) }
+    flag_fields.bytes.extend(own_lines)
   }
 
-  standard = rest.take_flags().standard
+  standard = flag_fields.take_flags().standard
   labels.extend(standard.filter_map(label_of))
-  (rest.bytes, Flags { labels, is_deleted: standard.has(:deleted) })
+  Flags { labels, is_deleted: standard.has(:deleted) }
+}
+
+fn is_forwarded(mozilla_status: [u8]) -> Bool {
+  mozilla_status.trim().parse_digits(16) is some(bits) and (bits & mozilla_forwarded) != 0
+}
+
+fn writable_keyword(word: [u8]) -> Keyword {
+  if word.utf8() is some(text) and Keyword.of(text) is some(keyword) { return keyword }
+  word.percent_encode(printable)
+}
+
+// Returns the message with these flags in place of its own.
+pub fn with_flags(message: [u8], flags: Flags) -> List<u8> {
+  // The body comes through byte for byte, straight after the first blank line.
+  claim plain_reader.body_of(result) == message[mime.Headers.parse(message).raw.size..]
+
+  headers = mime.Headers.parse(message)
+  cr = if headers.raw.ends_with("\r\n") { "\r" } else { "" }
+  lines = kept_lines(headers) + flag_lines(flags, cr)
+  body = message[headers.raw.size..]
+  proof plain_reader.reads_back(lines, cr, body)
+
+  // Even an empty header gets a blank line, or `mbox.write` would look for fields in the body.
+  joined(lines) + cr.bytes + "\n".bytes + body
+}
+
+fn joined(lines: [List<u8>]) -> List<u8> {
+  claim result == lines.flat_map(line => line + "\n")
+
+  var text = List<u8>()
+  for line in lines {
+    text.extend(line)
+    text.push('\n')
+  }
+
+  text
+}
+
+// Each line ends with `cr`, and is without its LF.
+fn flag_lines(flags: Flags, cr: Str) -> List<List<u8>> {
+  require cr is "" | "\r"
+  claim every line in result { is_header_line(line) }
+
+  var status = List<u8>(), x_status = List<u8>(), lines = List<List<u8>>()
+  if flags.labels.has(:seen) { status.push('R') }
+  if flags.labels.has(:old) { status.push('O') }
+  if flags.labels.has(:answered) { x_status.push('A') }
+  if flags.labels.has(:flagged) { x_status.push('F') }
+  if flags.is_deleted { x_status.push('D') }
+  if flags.labels.has(:draft) { x_status.push('T') }
+  keywords = spaced_keywords(flags.labels)
+
+  if not status.is_empty() { lines.push(concat(["Status: ", status, cr])) }
+  if not x_status.is_empty() { lines.push(concat(["X-Status: ", x_status, cr])) }
+  if not keywords.is_empty() { lines.push(concat(["X-Keywords:", keywords, cr])) }
+  lines
+}
+
+// Each keyword has a space before it.
+fn spaced_keywords(labels: Set<Label>) -> List<u8> {
+  claim not result.has('\n')
+
+  var text = List<u8>()
+  for label in labels {
+    if label is :keyword(keyword) {
+      text.push(' ')
+      text.extend(keyword)
+    }
+  }
+
+  text
+}
+
+// Returns the header's lines without their LFs, apart from its blank line and the fields that are
+// replaced. Where a malformed header ends depends on which fields it has, so these are made well
+// formed, or changing its flags could move lines into the body.
+fn kept_lines(headers: mime.Headers) -> List<List<u8>> {
+  claim every line in result { is_header_line(line) }
+
+  fields = headers.fields()
+  var kept = repaired(before_fields(headers, fields), is_field: false)
+  for field in fields { kept.append(repaired(field.raw, is_field: true)) }
+  kept
+}
+
+// A stray line, which neither starts a field nor is indented, continues the field before it. If
+// there's none, or that field is replaced, it gets a name of its own instead.
+fn repaired(lines: [u8], is_field: Bool) -> List<List<u8>> {
+  claim every line in result { is_header_line(line) }
+
+  var kept = List<List<u8>>(), is_dropping = false, can_continue = is_field
+  for at, line in lines.split('\n').list() {
+    if line.is_empty() or line == "\r".bytes { continue }
+    if at == 0 and is_replaced(line) {
+      (is_dropping, can_continue) = (true, false)
+    } else if at > 0 and line[0] is not ' ' | '\t' {
+      is_dropping = false
+      kept.push(concat([if can_continue { " " } else { "X-Stray-Line: " }, line]))
+    } else if not is_dropping {
+      kept.push(line)
+    }
+  }
+
+  kept
+}
+
+// Whether `line` starts a field that holds flags, or that belonged to the old file.
+fn is_replaced(line: [u8]) -> Bool {
+  starts_field(line, "Status")
+    or starts_field(line, "X-Status")
+    or starts_field(line, "X-Keywords")
+    or starts_field(line, "X-Mozilla-Status")
+    or starts_field(line, "X-Mozilla-Status2")
+    or starts_field(line, "X-Mozilla-Keys")
+    or starts_field(line, "X-UID")
+    or starts_field(line, "X-IMAPbase")
+    or starts_field(line, "Content-Length")
+}
+
+fn starts_field(line: [u8], name: Str) -> Bool {
+  line.size > name.size
+    and line[name.size] is ':' | ' ' | '\t'
+    and line[..name.size].equals_no_case_ascii(name)
+}
+
+// Returns a field's first line with the indented ones that continue it, and then the rest.
+pub fn cut_at_stray_line(field: [u8]) -> ([u8], [u8]) {
+  for at in 1..field.size {
+    if field[at - 1] == '\n' and field[at] is not ' ' | '\t' { return (field[..at], field[at..]) }
+  }
+
+  (field, [])
 }
 
 // A "From " line may be left over from delivery. It comes before the first of the header's
@@ -49,57 +181,6 @@ fn split(headers: mime.Headers) -> (List<u8>, Flags) {
 pub fn before_fields(headers: mime.Headers, fields: [mime.Field]) -> [u8] {
   lines = without_blank_line(headers.raw)
   lines[..lines.size - fields.sum(field => field.raw.size)]
-}
-
-fn is_forwarded(mozilla_status: [u8]) -> Bool {
-  mozilla_status.trim().parse_digits(16) is some(bits) and (bits & mozilla_forwarded) != 0
-}
-
-// Removes the field of keywords with which `lines` begins. `take_flags` would read them too, but it
-// gives one name to those that aren't UTF-8, and takes minutes if a sender wrote a great many.
-fn take_keywords(edit lines: List<u8>) -> List<Text> {
-  headers = mime.Headers.parse(lines)
-  [field, ..] = headers.fields() else panic("the lines begin with a field")
-  lines.remove_range(0, field.raw.size)
-  spaced = field.value.replace(",", " ")
-  spaced.words().map(writable_keyword)
-}
-
-// `set_flags` only writes text, and would leave out a keyword that has a control character.
-fn writable_keyword(word: [u8]) -> Text {
-  if word.utf8() is some(text) and word.all(byte => byte >= 0x80 or printable.has(byte)) {
-    return text
-  }
-
-  word.percent_encode(printable)
-}
-
-// Returns the message with these flags in place of its own.
-pub fn with_flags(message: [u8], flags: Flags) -> List<u8> {
-  // The body comes through byte for byte.
-  claim result.ends_with(message[mime.Headers.parse(message).raw.size..])
-
-  headers = mime.Headers.parse(message)
-  (kept, _) = split(headers)
-
-  // Even an empty header gets a blank line, or `mbox.write` would look for fields in the body.
-  var ending = mbox.Message { bytes: line_ending(headers).bytes }
-  ending.set_flags(stored(flags))
-  kept + ending.bytes + message[headers.raw.size..]
-}
-
-fn stored(flags: Flags) -> mbox.Flags {
-  standard = mbox.Flag.all.filter(flag => {
-    if label_of(flag) is some(label) { flags.labels.has(label) } else { flags.is_deleted }
-  })
-
-  keywords =
-    flags.labels.filter_map(label => if label is :keyword(name) { copy name } else { none })
-  mbox.Flags { standard, keywords }
-}
-
-fn line_ending(headers: mime.Headers) -> Str {
-  if headers.raw.ends_with("\r\n") { "\r\n" } else { "\n" }
 }
 
 fn without_blank_line(header: [u8]) -> [u8] {
@@ -110,29 +191,4 @@ fn without_blank_line(header: [u8]) -> [u8] {
   }
 
   header
-}
-
-// A stray line, which neither starts a field nor is indented, continues the field before it. After
-// a field of flags it gets a name of its own instead, or it would be read as flags and then
-// removed.
-fn repaired(lines: [u8], field_name: Str?) -> List<u8> {
-  var header = List<u8>()
-  for at, line in lines.split('\n').list() {
-    if line.is_empty() { continue }
-    if at > 0 and line[0] is not ' ' | '\t' {
-      can_continue = field_name is some(name) and not is_replaced_with_flags(name)
-      header.extend(if can_continue { " " } else { "X-Stray-Line: " })
-    }
-
-    header.extend(line)
-    header.push('\n')
-  }
-
-  header
-}
-
-fn is_replaced_with_flags(name: Str) -> Bool {
-  var probe = mbox.Message { bytes: concat([name, ":\n"]) }
-  _ = probe.take_flags()
-  probe.bytes.is_empty()
 }

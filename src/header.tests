@@ -26,6 +26,11 @@ test "each of Thunderbird's marks is read by itself" {
   expect read_flags("X-Mozilla-Status: {bits}\n\n") == flags
 }
 
+test "a stray line doesn't hide Thunderbird's marks" {
+  expect read_flags("X-Mozilla-Status: 1001\nDear Ann\nA: b\n\n")
+    == labeled([:seen, :keyword("$Forwarded")])
+}
+
 test "each letter stands for its own flag, when it's read and when it's written" {
   (field, flags) = each(
     ("Status: R", labeled([:seen])),
@@ -82,6 +87,20 @@ test "new flags replace the old ones, in the header's own line ending" {
   flags = Flags { ..labeled([:keyword("b"), :draft, :seen, :keyword("a")]), is_deleted: true }
   expect with_flags("Status: O\r\nX-UID: 7\r\nA: b\r\n\r\nStatus: O\r\n", flags)
     == "A: b\r\nStatus: R\r\nX-Status: DT\r\nX-Keywords: b a\r\n\r\nStatus: O\r\n".bytes
+}
+
+test "flags are written as extra/mbox writes them" (
+  standard: List<mbox.Flag>,
+  keywords: Set<Keyword>,
+) {
+  labels = standard.filter_map(label_of) + keywords.map(keyword => Label.keyword(keyword))
+  flags = Flags { ..labeled(labels), is_deleted: standard.has(:deleted) }
+  message = each("A: b\n\nbody\n", "A: b\r\n\r\nbody\r\n")
+
+  var expected = mbox.Message { bytes: message.bytes }
+  expected.set_flags(mbox.Flags { standard, keywords: keywords.map(keyword => "{keyword}") })
+  expect with_flags(message, flags) == expected.bytes
+  expect read_flags(expected.bytes) == flags
 }
 
 test "a malformed header loses no line, and its text isn't taken for flags" {
