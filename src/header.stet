@@ -2,7 +2,7 @@
 import extra/mbox
 import extra/mime
 import ./flags { Flags, Keyword, Label }
-import ./plain_reader { is_header_line }
+import ./plain_reader { holds_flags, is_field, is_header_line, is_keyword_in, shows }
 
 // The bit of X-Mozilla-Status with which Thunderbird marks a message as forwarded.
 const mozilla_forwarded = 0x1000
@@ -58,9 +58,14 @@ pub fn with_flags(message: [u8], flags: Flags) -> List<u8> {
   // The body comes through byte for byte, straight after the first blank line.
   claim plain_reader.body_of(result) == message[mime.Headers.parse(message).raw.size..]
 
+  // The header shows these flags, and none that it had before.
+  claim shows(plain_reader.header_of(result), flags)
+
   headers = mime.Headers.parse(message)
   cr = if headers.raw.ends_with("\r\n") { "\r" } else { "" }
-  lines = kept_lines(headers) + flag_lines(flags, cr)
+  (kept, added) = (kept_lines(headers), flag_lines(flags, cr))
+  proof plain_reader.other_fields_show_nothing(kept, added, flags)
+  lines = kept + added
   body = message[headers.raw.size..]
   proof plain_reader.reads_back(lines, cr, body)
 
@@ -84,6 +89,7 @@ fn joined(lines: [List<u8>]) -> List<u8> {
 fn flag_lines(flags: Flags, cr: Str) -> List<List<u8>> {
   require cr is "" | "\r"
   claim every line in result { is_header_line(line) }
+  claim shows(result, flags)
 
   var status = List<u8>(), x_status = List<u8>(), lines = List<List<u8>>()
   if flags.labels.has(:seen) { status.push('R') }
@@ -93,6 +99,7 @@ fn flag_lines(flags: Flags, cr: Str) -> List<List<u8>> {
   if flags.is_deleted { x_status.push('D') }
   if flags.labels.has(:draft) { x_status.push('T') }
   keywords = spaced_keywords(flags.labels)
+  proof plain_reader.keywords_read_back(keywords, cr)
 
   if not status.is_empty() { lines.push(concat(["Status: ", status, cr])) }
   if not x_status.is_empty() { lines.push(concat(["X-Status: ", x_status, cr])) }
@@ -103,14 +110,29 @@ fn flag_lines(flags: Flags, cr: Str) -> List<List<u8>> {
 // Each keyword has a space before it.
 fn spaced_keywords(labels: Set<Label>) -> List<u8> {
   claim not result.has('\n')
+  claim every word: List<u8> { result.word_list().has(word) == is_keyword_in(labels, word) }
 
   var text = List<u8>()
+  spec var words: [[u8]] = []
   for label in labels {
+    invariant text == words.flat_map(word => " " + word) and not text.has('\n')
+    invariant every word in words {
+      word.size > 0 and every byte in word { byte > ' ' }
+    }
+
+    invariant every word in words { is_keyword_in(labels, word) }
+    invariant every other in labels {
+      if other is :keyword(keyword) and not _rest.has(other) { words.has(keyword.bytes) }
+    }
+
     if label is :keyword(keyword) {
       text.push(' ')
       text.extend(keyword)
+      spec words = words + [keyword.bytes]
     }
   }
+
+  proof plain_reader.words_read_back(words)
 
   text
 }
@@ -119,20 +141,20 @@ fn spaced_keywords(labels: Set<Label>) -> List<u8> {
 // replaced. Where a malformed header ends depends on which fields it has, so these are made well
 // formed, or changing its flags could move lines into the body.
 fn kept_lines(headers: mime.Headers) -> List<List<u8>> {
-  claim every line in result { is_header_line(line) }
+  claim every line in result { is_header_line(line) and not holds_flags(line) }
 
   fields = headers.fields()
-  var kept = repaired(before_fields(headers, fields), is_field: false)
-  for field in fields { kept.append(repaired(field.raw, is_field: true)) }
+  var kept = repaired(before_fields(headers, fields), in_field: false)
+  for field in fields { kept.append(repaired(field.raw, in_field: true)) }
   kept
 }
 
 // A stray line, which neither starts a field nor is indented, continues the field before it. If
 // there's none, or that field is replaced, it gets a name of its own instead.
-fn repaired(lines: [u8], is_field: Bool) -> List<List<u8>> {
-  claim every line in result { is_header_line(line) }
+fn repaired(lines: [u8], in_field: Bool) -> List<List<u8>> {
+  claim every line in result { is_header_line(line) and not holds_flags(line) }
 
-  var kept = List<List<u8>>(), is_dropping = false, can_continue = is_field
+  var kept = List<List<u8>>(), is_dropping = false, can_continue = in_field
   for at, line in lines.split('\n').list() {
     if line.is_empty() or line == "\r".bytes { continue }
     if at == 0 and is_replaced(line) {
@@ -150,6 +172,8 @@ fn repaired(lines: [u8], is_field: Bool) -> List<List<u8>> {
 
 // Whether `line` starts a field that holds flags, or that belonged to the old file.
 fn is_replaced(line: [u8]) -> Bool {
+  claim if holds_flags(line) { result }
+
   starts_field(line, "Status")
     or starts_field(line, "X-Status")
     or starts_field(line, "X-Keywords")
@@ -162,6 +186,8 @@ fn is_replaced(line: [u8]) -> Bool {
 }
 
 fn starts_field(line: [u8], name: Str) -> Bool {
+  claim result == is_field(line, name)
+
   line.size > name.size
     and line[name.size] is ':' | ' ' | '\t'
     and line[..name.size].equals_no_case_ascii(name)

@@ -153,5 +153,7 @@ test "whatever the header is like, the flags and the body read back" (
   [written] = mbox.parse(file) else panic("one message was written")
   expect read_flags(written.bytes) == flags
   expect body_of(written.bytes) == body_of(message)
-  expect written.bytes.utf8_lossy().count("Dear Ann") == message.count("Dear Ann")
+  for kept in [Line.field, :open, :parameter, :stray, :envelope, :spaced] {
+    expect written.bytes.utf8_lossy().count(kept.text) == message.count(kept.text)
+  }
 }
