@@ -1,8 +1,6 @@
 // Reads the input mailboxes and writes the merged one. A later copy can change a survivor's flags,
 // and the mail may not fit in memory, so each input is read twice: to summarize it, and to copy it.
 import io
-import sha256 { Sha256 }
-import system
 import zone
 import extra/mbox
 import extra/mime
@@ -10,78 +8,92 @@ import ./collapse { Fate, Summary }
 import ./flags { Flags }
 import ./header
 import ./identity
-
-pub data Input { name: Text, path: Path }
+import ./source { Input, Source, changed, unreadable }
 
 // An input that has been read once. Its messages are at `start..end` among those of all the inputs.
 pub data Mailbox { input: Input, start: Size, end: Size, digest: [u8; 32] }
 
-pub data Survey { mailboxes: List<Mailbox> = [], messages: List<Summary> = [] }
+pub type Survey { pub readonly mailboxes: List<Mailbox>, pub readonly messages: List<Summary> }
+  claim covers(@mailboxes, @messages.size)
+
+// Whether the mailboxes share out this many messages in order, with no gap or overlap.
+pub spec fn covers(mailboxes: [Mailbox], count: Int) -> Bool {
+  count == start_of(mailboxes, mailboxes.size) and every index, mailbox in mailboxes {
+    mailbox.start == start_of(mailboxes, index) and mailbox.start <= mailbox.end <= count
+  }
+}
+
+pub spec fn start_of(mailboxes: [Mailbox], index: Int) -> Int {
+  if 0 < index <= mailboxes.size { mailboxes[index - 1].end } else { 0 }
+}
 
 pub data Output { path: Path, may_replace: Bool }
-
-pub data BadInput { name: Text, reason: Text }
 
 pub table BadOutput | message: Str {
   is_input          | "is one of the inputs"
   exists            | "already exists (--force replaces it)"
 }
 
-// Returns a digest of the whole file.
-fn each_message<E>(input: Input, handle: fn(mbox.Message) fails E | BadInput) -> [u8; 32] {
-  var file = open(input), reader = mbox.Reader.new(), hash = Sha256.new()
-  reader.max_message_bytes = system.no_limit
-  loop {
-    next = reader.next(() => {
-      chunk = try file.next()
-      hash.add(chunk)
-      chunk
-    }) catch e {
-      fail match e {
-        io.Error { reason: :busy, .. } => changed(input)  // It got shorter while it was open.
-        io.Error(error) => unreadable(input, error)
-        mbox.FormatError(_) => BadInput { name: input.name, reason: "not an mbox file" }
-        mbox.TooLargeError(_) => panic("messages have no size limit")
-      }
-    }
-
-    handle(next else return hash.digest())
-  }
+// All the messages that have been read, in order.
+spec fn messages_read() -> [mbox.Message] {
+  Source.next.calls.filter_map(call => call.result else none)
 }
 
-fn open(input: Input) -> io.Reader {
-  stat = io.stat(input.path) catch e { fail unreadable(input, e) }
-  if stat is some(found) and found.kind != :file {
-    // A pipe can't be read twice.
-    fail BadInput { name: input.name, reason: "not a regular file" }
-  }
-
-  io.reader(input.path) catch e { fail unreadable(input, e) }
-}
-
-fn changed(input: Input) -> BadInput {
-  BadInput { name: input.name, reason: "changed during the merge" }
-}
-
-fn unreadable(input: Input, error: io.Error) -> BadInput {
-  BadInput { name: input.name, reason: "{error.reason}" }
-}
+// How many files have been read to their ends.
+spec fn files_finished() -> Int { Source.next.calls.count(call => call.result is some(none)) }
 
 pub fn survey(inputs: [Input]) -> Survey {
-  var found = Survey {}
-  for input in inputs {
-    start = found.messages.size
-    digest = each_message(input, message => {
-      found.messages.push(Summary {
+  // Each input is read to its end, in order.
+  claim before Source.next(file) { inputs.get(files_finished()) == file.input }
+  claim if succeeds { files_finished() == inputs.size and Source.next never failed }
+  claim if succeeds { result.mailboxes.map(mailbox => mailbox.input) == inputs }
+
+  // Each message that's read has its own summary, at its own position.
+  claim if succeeds { summarizes(result.messages, messages_read()) }
+
+  // A mailbox's messages end where its file did.
+  claim if succeeds { ends_with_files(result.mailboxes) }
+
+  var mailboxes = List<Mailbox>(), messages = List<Summary>()
+  for done, input in inputs {
+    invariant files_finished() == done and Source.next never failed
+    invariant mailboxes.map(mailbox => mailbox.input) == inputs[..done]
+    invariant covers(mailboxes, messages.size)
+    invariant Source.next.calls.size == messages.size + done and ends_with_files(mailboxes)
+    invariant summarizes(messages, messages_read())
+
+    start = messages.size
+    var file = source.open(input)
+    while file.next() is some(message) {
+      invariant files_finished() == done and Source.next never failed
+      invariant file.input == input and start <= messages.size
+      invariant Source.next.calls.size == messages.size + done and ends_with_files(mailboxes)
+      invariant summarizes(messages, messages_read())
+
+      messages.push(Summary {
         identity: identity.of_message(message.bytes),
         flags: header.read_flags(message.bytes),
       })
-    })
+    }
 
-    found.mailboxes.push(Mailbox { input, start, end: found.messages.size, digest })
+    mailboxes.push(Mailbox { input, start, end: messages.size, digest: file.digest() })
   }
 
-  found
+  Survey { mailboxes, messages }
+}
+
+spec fn summarizes(summaries: [Summary], messages: [mbox.Message]) -> Bool {
+  summaries.size == messages.size and every at, summary in summaries {
+    summary.identity == identity.of_message(messages[at].bytes)
+      and identical(summary.flags, header.read_flags(messages[at].bytes))
+  }
+}
+
+// There's a read for each message, and one more that finds the end of each file.
+spec fn ends_with_files(mailboxes: [Mailbox]) -> Bool {
+  every index, mailbox in mailboxes {
+    Source.next.calls.get(mailbox.end + index) is some(call) and call.result is some(none)
+  }
 }
 
 // An output that exists may be someone's mailbox, as in `mboxmerge -o *.mbox`.
@@ -99,15 +111,15 @@ pub fn check_output(output: Output, inputs: [Input]) {
 pub fn save_survivors(output: Output, mailboxes: [Mailbox], fates: [Fate]) {
   io.save_with(output.path, add => {
     for mailbox in mailboxes {
-      var at = mailbox.start
-      digest = each_message(mailbox.input, message => {
+      var file = source.open(mailbox.input), at = mailbox.start
+      while file.next() is some(message) {
         if at == mailbox.end { fail changed(mailbox.input) }
         if fates[at] is :survives(flags) { add(stored(message, flags)) }
         at += 1
-      })
+      }
 
       // The fates go by position, so they only fit the very file that was surveyed.
-      if digest != mailbox.digest { fail changed(mailbox.input) }
+      if file.digest() != mailbox.digest { fail changed(mailbox.input) }
     }
 
     // A large merge takes minutes, and the name may have been taken meanwhile.

@@ -3,8 +3,9 @@ import cli
 import io
 import system
 import ./collapse
-import ./mailboxes { BadInput, BadOutput, Input, Output }
+import ./mailboxes { BadOutput, Output }
 import ./report
+import ./source { BadInput, Input }
 
 // Merges mbox files into one, collapses duplicates, and lists the dropped copies.
 data Options {
