@@ -10,6 +10,8 @@ pub data Summary { identity: Identity, flags: Flags }
 // A survivor is named by its position among all the input messages.
 pub type Fate = survives(Flags) | merged_into(Size)
 
+pub spec fn survivor_count(fates: [Fate]) -> Int { fates.count(fate => fate is :survives(_)) }
+
 // Returns the position of each message's first copy, which may be its own.
 fn first_copies(messages: [Summary]) -> List<Size> {
   claim result.size == messages.size

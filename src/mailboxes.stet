@@ -4,7 +4,7 @@ import io
 import zone
 import extra/mbox
 import extra/mime
-import ./collapse { Fate, Summary }
+import ./collapse { Fate, Summary, survivor_count }
 import ./flags { Flags }
 import ./header
 import ./identity
@@ -108,26 +108,96 @@ pub fn check_output(output: Output, inputs: [Input]) {
 }
 
 // Saves the whole merged mailbox, or else leaves `output` as it was.
-pub fn save_survivors(output: Output, mailboxes: [Mailbox], fates: [Fate]) {
-  io.save_with(output.path, add => {
-    for mailbox in mailboxes {
-      var file = source.open(mailbox.input), at = mailbox.start
-      while file.next() is some(message) {
-        if at == mailbox.end { fail changed(mailbox.input) }
-        if fates[at] is :survives(flags) { add(stored(message, flags)) }
-        at += 1
-      }
+pub fn save_survivors(output: Output, survey: Survey, fates: [Fate]) {
+  require fates.size == survey.messages.size
 
-      // The fates go by position, so they only fit the very file that was surveyed.
-      if file.digest() != mailbox.digest { fail changed(mailbox.input) }
-    }
+  // The survivors are written once, and the save doesn't succeed unless that did.
+  claim before write_survivors(surveyed, decided, _) {
+    identical(surveyed, survey) and identical(decided, fates) and not write_survivors called
+  }
+
+  claim if succeeds { write_survivors returned _ and io.save_with returned _ }
+
+  io.save_with(output.path, add => {
+    write_survivors(survey, fates, add)
 
     // A large merge takes minutes, and the name may have been taken meanwhile.
-    check_output(output, mailboxes.map(mailbox => mailbox.input))
+    check_output(output, survey.mailboxes.map(mailbox => mailbox.input))
   })
 }
 
+fn write_survivors(survey: Survey, fates: [Fate], add: fn([u8]) fails io.Error) {
+  require fates.size == survey.messages.size
+
+  // The same files are read again, in the same order, and they have as many messages as before.
+  claim before Source.next(file) { survey.mailboxes.get(files_finished())?.input == file.input }
+  claim if succeeds {
+    files_finished() == survey.mailboxes.size
+      and messages_read().size == fates.size
+      and Source.next never failed
+  }
+
+  // All that's written is the message that was just read, if it survives, with its fate's flags. By
+  // then each earlier survivor has been written once.
+  claim before write_entry(entry, _) {
+    spec at = messages_read().size - 1
+    last Source.next returned some(message)
+      and fates.get(at) is some(:survives(flags))
+      and entry == stored(message, flags)
+      and write_entry.calls.size == survivor_count(fates[..at])
+  }
+
+  // No survivor is left out.
+  claim if succeeds {
+    write_entry.calls.size == survivor_count(fates) and write_entry never failed
+  }
+
+  for done, mailbox in survey.mailboxes {
+    invariant files_finished() == done
+    invariant messages_read().size == start_of(survey.mailboxes, done)
+    invariant write_entry.calls.size == survivor_count(fates[..start_of(survey.mailboxes, done)])
+    invariant Source.next never failed and write_entry never failed
+
+    var file = source.open(mailbox.input), at = mailbox.start
+    while file.next() is some(message) {
+      invariant files_finished() == done and file.input == mailbox.input
+      invariant messages_read().size == at and at <= mailbox.end
+      invariant write_entry.calls.size == survivor_count(fates[..at])
+      invariant Source.next never failed and write_entry never failed
+
+      if at == mailbox.end { fail changed(mailbox.input) }
+      if fates[at] is :survives(flags) { write_entry(stored(message, flags), add) }
+      at += 1
+    }
+
+    // The fates go by position, so they only fit the very file that was surveyed.
+    if at != mailbox.end or file.digest() != mailbox.digest { fail changed(mailbox.input) }
+  }
+}
+
+// Every write has to go through here, since a claim can't name the calls of `add`.
+fn write_entry(entry: [u8], add: fn([u8]) fails io.Error) { add(entry) }
+
+// Returns a survivor as it's stored in the merged file.
 fn stored(message: mbox.Message, flags: Flags) -> List<u8> {
+  // It has these flags, and its own body and sender.
+  claim before mbox.write(survivor, out) {
+    out.is_empty()
+      and survivor.bytes == header.with_flags(message.bytes, flags)
+      and survivor.sender == message.sender
+  }
+
+  // The Date field only counts if its separator had no date.
+  claim before mbox.write(survivor, _) {
+    if message.received_at is some(date) {
+      survivor.received_at == date
+    } else {
+      survivor.received_at == sent_at(message.bytes)
+    }
+  }
+
+  claim any mbox.write(_, out) returned _ { out == result }
+
   survivor = mbox.Message {
     bytes: header.with_flags(message.bytes, flags),
     sender: message.sender,

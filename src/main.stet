@@ -31,7 +31,7 @@ fn run(options: Options) {
 
   survey = mailboxes.survey(inputs)
   fates = collapse.collapse(survey.messages)
-  mailboxes.save_survivors(output, survey.mailboxes, fates)
+  mailboxes.save_survivors(output, survey, fates)
   io.with_stdout(add => report.write(survey, fates, add)) catch e {
     fail ReportLost { reason: "{e.reason}" }
   }
