@@ -32,9 +32,7 @@ fn run(options: Options) {
   survey = mailboxes.survey(inputs)
   fates = collapse.collapse(survey.messages)
   mailboxes.save_survivors(output, survey, fates)
-  io.with_stdout(add => report.write(survey, fates, add)) catch e {
-    fail ReportLost { reason: "{e.reason}" }
-  }
+  report.print(survey, fates) catch e { fail ReportLost { reason: "{e.reason}" } }
 }
 
 fn report_error(exit_code: u8, message: Str) -> u8 {

@@ -1,26 +1,124 @@
 // The report of which copies were dropped, and where each one went.
+import io
 import printf
-import ./collapse { Fate, Identity }
-import ./mailboxes { Survey }
+import ./collapse { Fate, Identity, survivor_count }
+import ./mailboxes { Survey, start_of }
 
-// Passes `add` a line for each dropped copy, in the order of the input, and then the totals.
-pub fn write<E>(survey: Survey, fates: [Fate], add: fn([u8]) fails E) {
-  // Each survivor's description, by its position in the input.
-  var survivors = Map<Size, Text>()
-  for mailbox in survey.mailboxes {
-    name = printf.replace_control_chars(mailbox.input.name)
-    for at in mailbox.start..mailbox.end {
-      place = "{name} #{at - mailbox.start + 1}"
-      match fates[at] {
-        :survives(_) => survivors.put(at, "{place} (output #{survivors.size + 1})")
-        :merged_into(first) => {
-          add("{place} merged into {survivors[first]}: {reason(survey.messages[at].identity)}\n")
-        }
-      }
+// A message's mailbox, by its index, and its number there, which starts at 1.
+data Place { mailbox: Size, number: Size }
+
+// `at` is the dropped copy's position among all the input messages.
+data Duplicate { at: Size, place: Place, survivor: Place, output_number: Size }
+
+// Prints a line for each dropped copy, in the order of the input, and then the totals.
+pub fn print(survey: Survey, fates: [Fate]) {
+  require fates.size == survey.messages.size
+
+  claim if succeeds {
+    any duplicates(surveyed, decided) returned dropped {
+      identical(surveyed, survey)
+        and identical(decided, fates)
+        and io.printed() == listing(survey, dropped) + totals(fates.size, dropped.size)
     }
   }
 
-  add("{fates.size} read, {survivors.size} written, {fates.size - survivors.size} dropped\n")
+  print_lines(survey, duplicates(survey, fates))
+}
+
+fn print_lines(survey: Survey, dropped: [Duplicate]) {
+  claim if succeeds {
+    io.printed() == listing(survey, dropped) + totals(survey.messages.size, dropped.size)
+  }
+
+  io.with_stdout(add => {
+    for duplicate in dropped { add(line(survey, duplicate)) }
+    add(totals(survey.messages.size, dropped.size))
+  })
+}
+
+spec fn listing(survey: Survey, dropped: [Duplicate]) -> [u8] {
+  dropped.flat_map(duplicate => line(survey, duplicate).bytes)
+}
+
+fn duplicates(survey: Survey, fates: [Fate]) -> List<Duplicate> {
+  require fates.size == survey.messages.size
+
+  // Each dropped copy is listed once, in order, and no survivor is.
+  claim result.map(it => Int(it.at))
+    == range_list(0, fates.size).filter(at => fates[at] is :merged_into(_))
+  claim result.size == fates.size - survivor_count(fates)
+
+  // It's listed with its own place, its survivor's, and that survivor's number in the merged file.
+  claim every duplicate in result { is_right(survey, fates, duplicate) }
+
+  places = places_of(survey)
+  var dropped = List<Duplicate>(), output_numbers = List<Size>(), written: Size = 0
+  for at, fate in fates {
+    invariant dropped.map(it => Int(it.at))
+      == range_list(0, at).filter(done => fates[done] is :merged_into(_))
+    invariant written == survivor_count(fates[..at]) and dropped.size == at - written
+    invariant output_numbers.size == at
+    invariant every done, number in output_numbers { number == survivor_count(fates[..=done]) }
+    invariant every duplicate in dropped { is_right(survey, fates, duplicate) }
+
+    match fate {
+      :survives(_) => written += 1
+      :merged_into(first) => dropped.push(Duplicate {
+        at,
+        place: places[at],
+        survivor: places[first],
+        output_number: output_numbers[first],
+      })
+    }
+
+    output_numbers.push(written)
+  }
+
+  dropped
+}
+
+spec fn is_right(survey: Survey, fates: [Fate], duplicate: Duplicate) -> Bool {
+  fates.get(duplicate.at) is some(:merged_into(first))
+    and first < fates.size
+    and is_place_of(survey, duplicate.place, duplicate.at)
+    and is_place_of(survey, duplicate.survivor, first)
+    and duplicate.output_number == survivor_count(fates[..=first])
+}
+
+spec fn is_place_of(survey: Survey, place: Place, at: Int) -> Bool {
+  survey.mailboxes.get(place.mailbox) is some(mailbox)
+    and mailbox.start <= at < mailbox.end
+    and place.number == at - mailbox.start + 1
+}
+
+fn places_of(survey: Survey) -> List<Place> {
+  claim result.size == survey.messages.size
+  claim every at, place in result { is_place_of(survey, place, at) }
+
+  var places = List<Place>()
+  for index, mailbox in survey.mailboxes {
+    invariant places.size == start_of(survey.mailboxes, index)
+    invariant every at, place in places { is_place_of(survey, place, at) }
+
+    for at in mailbox.start..mailbox.end {
+      invariant places.size == at
+      invariant every done, place in places { is_place_of(survey, place, done) }
+
+      places.push(Place { mailbox: index, number: at - mailbox.start + 1 })
+    }
+  }
+
+  places
+}
+
+fn line(survey: Survey, duplicate: Duplicate) -> Text {
+  survivor = "{describe(survey, duplicate.survivor)} (output #{duplicate.output_number})"
+  why = reason(survey.messages[duplicate.at].identity)
+  "{describe(survey, duplicate.place)} merged into {survivor}: {why}\n"
+}
+
+fn describe(survey: Survey, place: Place) -> Text {
+  "{printf.replace_control_chars(survey.mailboxes[place.mailbox].input.name)} #{place.number}"
 }
 
 fn reason(identity: Identity) -> Text {
@@ -28,4 +126,8 @@ fn reason(identity: Identity) -> Text {
     :message_id(id) => "same Message-ID <{printf.replace_control_chars(id.utf8_lossy())}>"
     :body(_) => "same body"
   }
+}
+
+fn totals(read_count: Size, dropped_count: Size) -> Text {
+  "{read_count} read, {read_count - dropped_count} written, {dropped_count} dropped\n"
 }
