@@ -98,6 +98,13 @@ spec fn ends_with_files(mailboxes: [Mailbox]) -> Bool {
 
 // An output that exists may be someone's mailbox, as in `mboxmerge -o *.mbox`.
 pub fn check_output(output: Output, inputs: [Input]) {
+  // Either there's no such file, or it may be replaced and is none of the inputs.
+  claim if succeeds {
+    io.exists(output.path) returned false
+      or (output.may_replace
+        and every input in inputs { io.is_same_file(input.path, output.path) returned false })
+  }
+
   if not io.exists(output.path) { return }
   for input in inputs {
     is_input = io.is_same_file(input.path, output.path) catch e { fail unreadable(input, e) }
@@ -110,6 +117,8 @@ pub fn check_output(output: Output, inputs: [Input]) {
 // Saves the whole merged mailbox, or else leaves `output` as it was.
 pub fn save_survivors(output: Output, survey: Survey, fates: [Fate]) {
   require fates.size == survey.messages.size
+
+  claim before io.save_with(path, _, _) { path == output.path }
 
   // The survivors are written once, and the save doesn't succeed unless that did.
   claim before write_survivors(surveyed, decided, _) {

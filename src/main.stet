@@ -2,8 +2,8 @@
 import cli
 import io
 import system
-import ./collapse
-import ./mailboxes { BadOutput, Output }
+import ./collapse { Fate }
+import ./mailboxes { BadOutput, Output, Survey }
 import ./report
 import ./source { BadInput, Input }
 
@@ -24,7 +24,35 @@ const exit_report_lost: u8 = 101
 
 data ReportLost { reason: Text }
 
+// The only change to any file is the saving of the survivors, and only the report and --help print.
+claim never uses files except [files.read, io.save_with]
+claim never uses io.save_with except [mailboxes.save_survivors]
+claim never uses Stdout except [report.print, cli.read, cli.report]
+
 fn run(options: Options) {
+  // Every file that's named is surveyed, in order.
+  claim before mailboxes.survey(inputs) {
+    inputs.size == options.inputs.size and every at, input in inputs {
+      input.path == options.inputs[at].path() and input.name == options.inputs[at].text()
+    }
+  }
+
+  // The merge goes to the file that's named, once that's been checked against every input.
+  claim before mailboxes.save_survivors(output, survey, _) {
+    output.path == options.out.path()
+      and output.may_replace == options.force
+      and mailboxes.check_output(output, survey.mailboxes.map(it => it.input)) returned _
+  }
+
+  // The file and the report go by the same fates, which were decided for all that was surveyed.
+  claim before mailboxes.save_survivors(_, survey, fates) { was_decided(survey, fates) }
+  claim before report.print(survey, fates) {
+    was_decided(survey, fates) and mailboxes.save_survivors returned _
+  }
+
+  claim mailboxes.survey.calls.size <= 1 and collapse.collapse.calls.size <= 1
+  claim if succeeds { report.print returned _ and report.print.calls.size == 1 }
+
   inputs = options.inputs.map(file => Input { name: file.text(), path: file.path() })
   output = Output { path: options.out.path(), may_replace: options.force }
   mailboxes.check_output(output, inputs)
@@ -35,11 +63,21 @@ fn run(options: Options) {
   report.print(survey, fates) catch e { fail ReportLost { reason: "{e.reason}" } }
 }
 
+spec fn was_decided(survey: Survey, fates: [Fate]) -> Bool {
+  (any mailboxes.survey(_) returned found { identical(found, survey) })
+    and any collapse.collapse(messages) returned decided {
+      identical(messages, survey.messages) and identical(decided, fates)
+    }
+}
+
 fn report_error(exit_code: u8, message: Str) -> u8 {
   io.report(exit_code, "mboxmerge: {system.unquoted_line(message)}")
 }
 
 fn main() -> u8 {
+  // A merge that failed never exits with 0.
+  claim if result == 0 { run never failed }
+
   system.private_file_modes()  // The merged file is mail, which other users shouldn't read.
   options = cli.read<Options>("mboxmerge") catch e { return cli.report(e) }
   run(options) catch failure {
