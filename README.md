@@ -25,6 +25,7 @@ the others. NOTES.md has the finer rules.
 | 2 | A wrong command line, an input that can't be read or that changed, or a refused output. Nothing is saved. |
 | 3 | The output couldn't be saved. |
 | 101 | The report couldn't be printed, though the merge is saved. A crash has this code too. |
+| 141 | The merge is saved, but the report's reader stopped early, as `head` does. |
 
 ## What's proved
 Given each message's Message-ID or fingerprint, and its flags:

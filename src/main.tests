@@ -3,7 +3,8 @@ import codec
 import sim
 import extra/mbox
 import server/scenarios {
-  CommandResult, check_all_or_nothing, check_concurrent, read_file, run_command, write_file,
+  CommandResult, check_all_or_nothing, check_concurrent, read_file, read_file_bytes, run_command,
+  write_file,
 }
 
 const separator = "From ann@example.com Thu Jan  1 00:00:01 2015\n"
@@ -45,6 +46,51 @@ test "a survivor has its first copy's place and body, and all its copies' flags"
 test "a body keeps its line endings, its blank lines and its quoting" with scenarios {
   mailbox = entry("A: b\r\n", "x \r\n\r\n") + entry("A: b\n", ">{separator}>>From me\n\n\n")
   expect_merged(mailbox, mailbox, mailbox)
+}
+
+table Piece | bytes: [u8] {
+  lf        | "\n"
+  cr        | "\r"
+  space     | " "
+  quote     | ">"
+  from      | "From "
+  envelope  | separator
+  status    | "Status: R\n"
+  length    | "Content-Length: 1\n"
+  id        | "Message-ID: <2>\n"
+  nul       | [0]
+  not_utf8  | [0xff]
+}
+
+// Quotes as mboxrd does, without the library's help.
+fn quoted(body: [u8]) -> List<u8> {
+  body.split('\n')
+    .map(line => {
+      text = line[line.skip(0, ">")..]
+      concat([if text.starts_with("From ") { ">" } else { "" }, line])
+    })
+    .join("\n")
+}
+
+test "any body survives byte for byte, and none of it is taken for a header" (pieces: List<Piece>)
+    with scenarios {
+  body = quoted(pieces.flat_map(piece => copy piece.bytes) + ['\n'])
+  next = entry("Message-ID: <2>\n", "next\n")
+  with_mailboxes("", entry("Message-ID: <1>\nX-Status: F\n", "other\n"), () => {
+    write_file("a", concat([separator, "Message-ID: <1>\n\n", body, "\n", next]))
+    expected = concat([separator, "Message-ID: <1>\nX-Status: F\n\n", body, "\n", next])
+    expect run_command("-o out a b").exit_code == 0
+    expect read_file_bytes("out") == expected
+
+    // The merged file is a mailbox like any other, so merging it again changes nothing.
+    expect run_command("-o again out a b").exit_code == 0
+    expect read_file_bytes("again") == expected
+  })
+}
+
+test "a Content-Length that doesn't end at a separator takes in no other message" with scenarios {
+  (x, y) = (entry("", "x\n"), entry("", "y\n"))
+  expect_merged(entry("Content-Length: {each(0, 1, 20, 999)}\n", "x\n") + y, "", x + y)
 }
 
 test "a body that was stored by its length gets quoted" with scenarios {
@@ -175,11 +221,11 @@ test "a mailbox that changes during the merge is never mixed with its old self" 
   (rewritten, merged) =
     each((x + y + z, x + y + z), (x + x + z, x + z), (x + x + y + z, x + y + z), (z, z))
   with_mailboxes(x + x + y, "", () => {
-    operation = each(1..=40)
+    (operation, inputs) = (each(1..=40), each("a", "b a"))
     (result, change) = sim.pause_at_file_operation(
       operation,
       1m,
-      () => run_command("-o out a"),
+      () => run_command("-o out {inputs}"),
       _ => write_file("a", rewritten),
     )
 
@@ -202,6 +248,14 @@ test "the report names each dropped copy and its survivor" with scenarios {
         + "b #2 merged into a #1 (output #1): same Message-ID <1\u{fffd}[2J>\n"
         + "5 read, 2 written, 3 dropped\n",
     }
+  })
+}
+
+test "a file's name can't put control characters in the report" with scenarios {
+  with_files([("a\u{1b}", entry("", "x\n").repeat(2))], () => {
+    expect run_command("-o out a\u{1b}").stdout
+      == "a\u{fffd} #2 merged into a\u{fffd} #1 (output #1): same body\n"
+        + "2 read, 1 written, 1 dropped\n"
   })
 }
 

@@ -23,6 +23,11 @@ messages 0 300000 100000 300000 | cmp - many.mbox
 [ "$(grep -c 'merged into' report)" = 100000 ]
 [ "$(tail -n 1 report)" = '400000 read, 300000 written, 100000 dropped' ]
 
+# A report that's cut short by its reader doesn't cut the merge short.
+{ "$PROGRAM" -o unread.mbox a.mbox b.mbox || echo "$?" > code; } | head -n 1 > /dev/null
+[ "$(cat code)" = 141 ]
+cmp many.mbox unread.mbox
+
 # There are more mailboxes than the program may have open at once. Each overlaps the one before.
 mkdir folders
 for n in $(seq 100 399); do messages "$n" $((n + 2)) 0 0 > "folders/$n"; done
