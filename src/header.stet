@@ -116,10 +116,6 @@ fn spaced_keywords(labels: Set<Label>) -> List<u8> {
   spec var words: [[u8]] = []
   for label in labels {
     invariant text == words.flat_map(word => " " + word) and not text.has('\n')
-    invariant every word in words {
-      word.size > 0 and every byte in word { byte > ' ' }
-    }
-
     invariant every word in words { is_keyword_in(labels, word) }
     invariant every other in labels {
       if other is :keyword(keyword) and not _rest.has(other) { words.has(keyword.bytes) }

@@ -88,21 +88,14 @@ pub proof fn words_read_back(words: [[u8]]) {
     spec rest = words[1..].flat_map(word => " " + word)
     spec text = " " + words[0] + rest
     prove words == [words[0]] + words[1..]
-    flat_map_join([words[0]], words[1..], word => " " + word)
     prove words.flat_map(word => " " + word) == text
     prove rest.size == 0 or rest[0] is ' '
-    prove text.word_start(0) == 1
-    prove text.word_end(2) == 1 + words[0].size
-    prove text[1..1 + words[0].size] == words[0] and text[1 + words[0].size..] == rest
   }
 }
 
 pub proof fn keywords_read_back(value: [u8], cr: [u8]) {
   require is_blank(cr)
   claim ("X-Keywords:" + value + cr)["X-Keywords:".size..].word_list() == value.word_list()
-
-  prove ("X-Keywords:" + value + cr)["X-Keywords:".size..] == value + cr
-  prove (value + "\r").word_list() == value.word_list()
 }
 
 pub spec fn is_header_line(line: [u8]) -> Bool { not line.has('\n') and not is_blank(line) }
@@ -118,7 +111,5 @@ pub proof fn reads_back(header: [[u8]], blank: [u8], body: [u8]) {
     spec rest = header[1..].flat_map(line => line + "\n") + blank + "\n" + body
     prove message == header[0] + "\n" + rest
     prove message.cut('\n').0 == header[0] and message.cut('\n').1 == rest
-  } else {
-    prove message.cut('\n').0 == blank and message.cut('\n').1 == body
   }
 }

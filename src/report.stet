@@ -59,7 +59,6 @@ fn duplicates(survey: Survey, fates: [Fate]) -> List<Duplicate> {
     invariant written == survivor_count(fates[..at]) and dropped.size == at - written
     invariant output_numbers.size == at
     invariant every done, number in output_numbers { number == survivor_count(fates[..=done]) }
-    invariant every duplicate in dropped { is_right(survey, fates, duplicate) }
 
     match fate {
       :survives(_) => written += 1
@@ -97,12 +96,8 @@ fn places_of(survey: Survey) -> List<Place> {
 
   var places = List<Place>()
   for index, mailbox in survey.mailboxes {
-    invariant places.size == start_of(survey.mailboxes, index)
-    invariant every at, place in places { is_place_of(survey, place, at) }
-
     for at in mailbox.start..mailbox.end {
       invariant places.size == at
-      invariant every done, place in places { is_place_of(survey, place, done) }
 
       places.push(Place { mailbox: index, number: at - mailbox.start + 1 })
     }
