@@ -44,6 +44,8 @@
 - Inputs are read as mboxrd, and the output is written that way. A Content-Length that ends exactly
   at a separator is believed, and that body is taken as unquoted. A body's bytes are those that an
   mboxrd reader gets back, except that a last line without a line ending gets one.
+- A "From " line starts a message if the rest of it has a time and a year, is just an address, starts
+  with a lone dash or is empty. Any other, such as "From root", is part of the message before it.
 - A survivor's separator has its first copy's sender, and its date in UTC. If that date can't be
   read, the Date field's is used, or else the start of 1970.
 - The "folder internal data" message of Dovecot and Alpine is merged like any other.

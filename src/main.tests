@@ -101,6 +101,21 @@ test "a body that was stored by its length gets quoted" with scenarios {
   )
 }
 
+test "a message starts only at a From line that looks like a separator" with scenarios {
+  (line, count) = each(
+    ("From - Thu Jan 01 00:00:01 2015", 2),
+    ("From 1234@xxx Thu Jan 01 00:00:01 +0000 2015", 2),
+    ("From bob@example.com", 2),
+    ("From -", 2),
+    ("From ", 2),
+    ("From root", 1),
+    ("From here on", 1),
+  )
+  with_mailboxes(entry("", "x\n") + "{line}\nSubject: b\n\ny\n", "", () => {
+    expect run_command("-o out a").stdout == "{count} read, {count} written, 0 dropped\n"
+  })
+}
+
 test "a file that was cut short doesn't run into the next one" with scenarios {
   expect_merged("{separator}\ncut sh", entry("", "b\n"), entry("", "cut sh\n") + entry("", "b\n"))
 }
