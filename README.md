@@ -28,20 +28,49 @@ the others. NOTES.md has the finer rules.
 | 141 | The merge is saved, but the report's reader stopped early, as `head` does. |
 
 ## What's proved
-Given each message's Message-ID or fingerprint, and its flags:
+These hold for every merge that succeeds. That a merge does succeed is only tested.
+
+**Reading.** Every file that's named is read, in order, until extra/mbox finds no more messages in it.
+Each message that it finds is given a fate. Finding where a message starts and ends is only tested.
+
+**Deciding.** Given each message's Message-ID or fingerprint, and its flags, whose reading is only
+tested:
 - Each message is chosen to survive, or is merged into exactly one earlier survivor that's the same.
 - Just the first copy survives. Different Message-IDs are never collapsed, and nor is a message that
   has one with a message that has none.
 - A survivor is given exactly the flags and keywords that its copies have, and is deleted exactly
   when they all are.
 
-It's also proved that replacing a message's flags keeps its body's bytes at the end of it.
+**Writing.** The files are read again, and each survivor is passed on to be saved once, in order, with
+the flags that it was given. No dropped copy is.
+- Its Status, X-Status and X-Keywords fields show exactly those flags, and none of Thunderbird's
+  fields of flags is left.
+- What follows its first blank line is its old body, byte for byte. Finding where the old body began
+  is only tested.
+- It keeps its separator's sender, and its separator's date if that could be read.
+
+This proof stops at the message that extra/mbox is given, and at the call that adds the result to the
+file. So the separator line, the quoting and the saving are only tested.
+
+**Reporting.** After the save, the report prints a line for each dropped copy, in order, and then the
+totals, and nothing else. Each line is made from that copy's place, its survivor's place and the
+survivor's number in the output. The totals are made from the true numbers read and dropped. Putting
+these into words is only tested.
+
+**Your files.** The only change that the program makes to any file is to save the output that you
+named. That doesn't begin until the system has said that there's no such file or, with `--force`, that
+it's none of the inputs. A merge that failed never exits with 0.
 
 ## What's only tested
-- Splitting files into messages, reading Message-IDs and flags, and fingerprinting with SHA-256.
-- That the file and the report follow those choices, with the survivors in order, and that each body
-  and its flags read back. Both are compared with a plain model on generated mailboxes.
+Besides the parts that are named above:
+- That a fingerprint, which is a SHA-256, ignores what it should and nothing else.
+- That a survivor keeps the rest of its header, and that a malformed one is repaired.
+- The whole file and report, against a plain model on up to six generated mailboxes, and that
+  generated bodies come back from the file unchanged.
 - That a kill, a power loss or a failing disk leaves the old output or the whole new one.
 
-Each run checks that no input changed while it was being merged, and that the output isn't an input.
-The runtime lets the program write only its output.
+## What's checked on each run
+- That the second reading of each input has the same SHA-256 as the first. The fates go by position,
+  so it's this check that ties them to the messages that are written.
+- That the output is still free to be written, just before it's saved.
+- That the program writes only its output, which the runtime enforces.
