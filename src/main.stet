@@ -27,6 +27,8 @@ data ReportLost { reason: Text }
 // The only change to any file is the saving of the survivors, and only the report and --help print.
 claim never uses files except [files.read, io.save_with]
 claim never uses io.save_with except [mailboxes.save_survivors]
+claim never uses mailboxes.save_survivors except [run]
+claim never uses report.print except [run]
 claim never uses Stdout except [report.print, cli.read, cli.report]
 
 fn run(options: Options) {
@@ -75,6 +77,11 @@ fn report_error(exit_code: u8, message: Str) -> u8 {
 }
 
 fn main() -> u8 {
+  // There's one merge, of what the command line names.
+  claim before run(options) {
+    not run called and any cli.read<Options> returned given { identical(given, options) }
+  }
+
   // A merge that failed never exits with 0.
   claim if result == 0 { run never failed }
 
