@@ -116,6 +116,12 @@ test "a message starts only at a From line that looks like a separator" with sce
   })
 }
 
+test "a message after a bare separator isn't dropped with the one before it" with scenarios {
+  one = entry("Message-ID: <1>\n", "one\n")
+  two = "Message-ID: <2>\n\ntwo\n\n"
+  expect_merged(one, "{one}From root\n{two}", "{one}From root Thu Jan  1 00:00:00 1970\n{two}")
+}
+
 test "a file that was cut short doesn't run into the next one" with scenarios {
   expect_merged("{separator}\ncut sh", entry("", "b\n"), entry("", "cut sh\n") + entry("", "b\n"))
 }
