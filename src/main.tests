@@ -122,6 +122,40 @@ test "a message after a bare separator isn't dropped with the one before it" wit
   expect_merged(one, "{one}From root\n{two}", "{one}From root Thu Jan  1 00:00:00 1970\n{two}")
 }
 
+// `stamp` is what follows "From " in its separator.
+data Stored { stamp: Text, pieces: List<Piece>, has_length: Bool, is_crlf: Bool }
+
+test "each message that was put in a mailbox comes out, whatever its separator" (all: List<Stored>)
+    with scenarios {
+  var file = concat([entry("", "first\n")]), expected = [concat(["\nfirst\n"])].list()
+  for at, stored in all {
+    ending = if stored.is_crlf { "\r\n" } else { "\n" }
+    header = "Message-ID: <{at}>{ending}"
+
+    // This isn't another message, since it's quoted or it's within the body's length.
+    lookalike = "{ending}{ending}From root{ending}Message-ID: <0>{ending}"
+    body = concat([stored.pieces.flat_map(piece => copy piece.bytes), lookalike])
+    stamp = stored.stamp.replace("\n", "").replace("\r", "")
+    file.extend("From {stamp}{ending}{header}")
+
+    // A length can't hide a usual separator if the message's own is unusual (see NOTES.md).
+    if stored.has_length and not body.contains(separator) {
+      file.extend(concat(["Content-Length: {body.size}{ending}{ending}", body, ending]))
+    } else {
+      file.extend(concat([ending, quoted(body), ending]))
+    }
+
+    expected.push(concat([header, ending, body]))
+  }
+
+  with_files([], () => {
+    write_file("a", file)
+    expect run_command("-o out a").exit_code == 0
+    written = mbox.parse(read_file_bytes("out") else panic("it was saved"))
+    expect written.map(message => message.bytes) == expected
+  })
+}
+
 test "a file that was cut short doesn't run into the next one" with scenarios {
   expect_merged("{separator}\ncut sh", entry("", "b\n"), entry("", "cut sh\n") + entry("", "b\n"))
 }
