@@ -45,7 +45,9 @@
   at a separator is believed, and that body is taken as unquoted. A body's bytes are those that an
   mboxrd reader gets back, except that a last line without a line ending gets one.
 - A "From " line starts a message if the rest of it has a time and a year, is just an address, starts
-  with a lone dash or is empty. Any other, such as "From root", is part of the message before it.
+  with a lone dash or is empty. Any other, such as "From root", does so only between a blank line and
+  a header that has a Message-ID, From or Subject, and can't start a file. Just before or after such
+  a line, a Content-Length doesn't keep a separator of the usual kind inside a body.
 - A survivor's separator has its first copy's sender, and its date in UTC. If that date can't be
   read, the Date field's is used, or else the start of 1970.
 - The "folder internal data" message of Dovecot and Alpine is merged like any other.

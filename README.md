@@ -31,7 +31,7 @@ the others. NOTES.md has the finer rules.
 These hold for every merge that succeeds. That a merge does succeed is only tested.
 
 **Reading.** Every file that's named is read, in order, until extra/mbox finds no more messages in it.
-Each message that it finds is given a fate. Finding where a message starts and ends is only tested.
+Each message that's found is given a fate. Finding where a message starts and ends is only tested.
 
 **Deciding.** Given each message's Message-ID or fingerprint, and its flags, whose reading is only
 tested:

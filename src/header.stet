@@ -189,6 +189,17 @@ fn starts_field(line: [u8], name: Str) -> Bool {
     and line[..name.size].equals_no_case_ascii(name)
 }
 
+// Returns the lines before the first blank one, and where the text after that blank line starts.
+pub fn first_paragraph(text: [u8]) -> ([u8], Size)? {
+  var at: Size = 0
+  while text[at..].find('\n') is some(size) {
+    if size == 0 or text[at..].starts_with("\r\n") { return (text[..at], at + size + 1) }
+    at += size + 1
+  }
+
+  none
+}
+
 // Returns a field's first line with the indented ones that continue it, and then the rest.
 pub fn cut_at_stray_line(field: [u8]) -> ([u8], [u8]) {
   for at in 1..field.size {

@@ -101,7 +101,7 @@ test "a body that was stored by its length gets quoted" with scenarios {
   )
 }
 
-test "a message starts only at a From line that looks like a separator" with scenarios {
+test "a From line that has no header after it has to look like a separator" with scenarios {
   (line, count) = each(
     ("From - Thu Jan 01 00:00:01 2015", 2),
     ("From 1234@xxx Thu Jan 01 00:00:01 +0000 2015", 2),
@@ -111,9 +111,21 @@ test "a message starts only at a From line that looks like a separator" with sce
     ("From root", 1),
     ("From here on", 1),
   )
-  with_mailboxes(entry("", "x\n") + "{line}\nSubject: b\n\ny\n", "", () => {
+  with_mailboxes(entry("", "x\n") + "{line}\nNote: b\n\ny\n", "", () => {
     expect run_command("-o out a").stdout == "{count} read, {count} written, 0 dropped\n"
   })
+}
+
+test "any From line starts a message between a blank line and a header" with scenarios {
+  field = each("Subject: b", "from: b", "A: b\nMessage-ID: <b>")
+  (before, count) = each(("\n", 2), ("\r\n", 2), ("", 1), ("\n ", 1), ("\n>", 1))
+  with_mailboxes(
+    "\n\n{separator}{field}\n\nx\n{before}From root\nTo: c\n{field}2\n\ny\n",
+    "",
+    () => {
+      expect run_command("-o out a").stdout == "{count} read, {count} written, 0 dropped\n"
+    },
+  )
 }
 
 test "a message after a bare separator isn't dropped with the one before it" with scenarios {
@@ -125,6 +137,10 @@ test "a message after a bare separator isn't dropped with the one before it" wit
 // `stamp` is what follows "From " in its separator.
 data Stored { stamp: Text, pieces: List<Piece>, has_length: Bool, is_crlf: Bool }
 
+fn Stored.separator(self) -> Text { "From {@stamp.replace("\n", "").replace("\r", "")}" }
+
+fn has_usual_separator(text: [u8]) -> Bool { mbox.parse(concat([separator, "\n", text])).size > 1 }
+
 test "each message that was put in a mailbox comes out, whatever its separator" (all: List<Stored>)
     with scenarios {
   var file = concat([entry("", "first\n")]), expected = [concat(["\nfirst\n"])].list()
@@ -135,11 +151,12 @@ test "each message that was put in a mailbox comes out, whatever its separator" 
     // This isn't another message, since it's quoted or it's within the body's length.
     lookalike = "{ending}{ending}From root{ending}Message-ID: <0>{ending}"
     body = concat([stored.pieces.flat_map(piece => copy piece.bytes), lookalike])
-    stamp = stored.stamp.replace("\n", "").replace("\r", "")
-    file.extend("From {stamp}{ending}{header}")
+    file.extend("{stored.separator()}{ending}{header}")
 
-    // A length can't hide a usual separator if the message's own is unusual (see NOTES.md).
-    if stored.has_length and not body.contains(separator) {
+    // A length only hides a usual separator if it's between two others (see NOTES.md).
+    around = all[at..].first_items(2).map(it => it.separator() + "\n")
+    can_use_length = not has_usual_separator(body) or around.all(it => has_usual_separator(it))
+    if stored.has_length and can_use_length {
       file.extend(concat(["Content-Length: {body.size}{ending}{ending}", body, ending]))
     } else {
       file.extend(concat([ending, quoted(body), ending]))

@@ -3,12 +3,21 @@ import io
 import sha256 { Sha256 }
 import system
 import extra/mbox
+import ./separators
 
 pub data Input { name: Text, path: Path }
 
 pub data BadInput { name: Text, reason: Text }
 
-pub type Source { pub readonly input: Input, file: io.Reader, reader: mbox.Reader, hash: Sha256 }
+pub type Source {
+  pub readonly input: Input,
+  file: io.Reader,
+  reader: mbox.Reader,
+  hash: Sha256,
+  stored: List<u8> = [],  // what's been read of the file, from the offset `stored_from` on
+  stored_from: Size = 0,
+  waiting: Deque<mbox.Message> = Deque(),  // those that were found with an earlier message
+}
 
 pub fn open(input: Input) -> Source {
   claim before io.reader(path) { path == input.path }
@@ -28,13 +37,52 @@ pub fn open(input: Input) -> Source {
 
 // Returns none at the end of the file.
 pub fn Source.next(edit self) -> mbox.Message? {
+  // Nothing more is read until each message that was found has been passed on, in order.
+  claim if not (old @waiting).is_empty() { Source.find_next never called }
+  claim if succeeds and (old @waiting).is_empty() {
+    Source.find_next.calls.size == 1 and last Source.find_next returned found and match found {
+      some(whole) =>
+        last separators.split(_, whole) returned parts and passes_on(parts, result, @waiting)
+      none => result is none and @waiting.is_empty()
+    }
+  }
+
+  claim if succeeds and not (old @waiting).is_empty() {
+    passes_on((old @waiting).map(it => it), result, @waiting)
+  }
+
+  claim @input == old @input
+
+  if @waiting.is_empty() {
+    start = @reader.offset()
+    found = try @find_next()
+    stored = @stored[start - @stored_from..@reader.offset() - @stored_from]
+    @waiting = Deque.of(separators.split(stored, found))
+  }
+
+  @waiting.pop_front()
+}
+
+// Whether `first` is the first of the messages, and the rest are `waiting`.
+spec fn passes_on(
+  messages: [mbox.Message],
+  first: mbox.Message?,
+  waiting: Deque<mbox.Message>,
+) -> Bool {
+  messages.size == waiting.size + 1
+    and first == messages[0]
+    and every at in 0..waiting.size { waiting[at] == messages[at + 1] }
+}
+
+fn Source.find_next(edit self) -> mbox.Message? {
   // Whatever extra/mbox finds is passed on, so no message is skipped or changed here.
   claim if succeeds {
     mbox.Reader.next.calls.size == 1 and last mbox.Reader.next returned found and found == result
   }
 
-  claim @input == old @input
+  claim @input == old @input and @waiting == old @waiting
 
+  start = @reader.offset()
   @reader.next(() => {
     // So is all that's read from the file.
     claim if succeeds {
@@ -43,6 +91,14 @@ pub fn Source.next(edit self) -> mbox.Message? {
 
     chunk = try @file.next()
     @hash.add(chunk)
+
+    // The reader may be far ahead, so the bytes still needed aren't moved for every chunk.
+    if start - @stored_from > @stored.size / 2 {
+      @stored.remove_range(0, start - @stored_from)
+      @stored_from = start
+    }
+
+    @stored.extend(chunk)
     chunk
   }) catch e {
     fail match e {

@@ -1,0 +1,72 @@
+// Finds the separators that extra/mbox takes for body, such as "From root". The message after one
+// would be joined to the message before it, and be dropped with that one if it's a duplicate.
+import extra/mbox
+import extra/mime
+import ./header
+
+pub type Messages = List<mbox.Message> where it.size > 0
+
+// Returns the messages in `stored`, which is the part of a file that extra/mbox read as `found`.
+pub fn split(stored: [u8], take found: mbox.Message) -> Messages {
+  var rest = stored.trim_start()
+  if next_separator(rest) is none { return [found] }
+
+  var messages = List<mbox.Message>()
+  while not rest.is_empty() {
+    size = next_separator(rest) else rest.size
+    messages.push(parse_entry(rest[..size]))
+    rest = rest[size..]
+  }
+
+  messages[0].sender = found.sender
+  messages[0].received_at = found.received_at
+  messages
+}
+
+// Reads one message, whose separator may have any form. Its first word is taken for the sender.
+fn parse_entry(entry: [u8]) -> mbox.Message {
+  (separator, some(rest)) = entry.cut('\n') else panic("a header follows its separator")
+  messages = mbox.parse(concat(["From -\n", rest])) catch _ { panic("it starts with a separator") }
+  [message] = messages else panic("an entry holds one message")
+  mbox.Message { bytes: message.bytes, sender: (separator.words().get(1) else []).utf8_lossy() }
+}
+
+// Returns where a second message starts in `stored`. That's at a "From " line that has a blank line
+// before it and a header after it.
+fn next_separator(stored: [u8]) -> Size? {
+  if not stored.contains("\nFrom ") { return none }
+
+  var at = end_by_length(stored) else 0
+  while stored[at..].find_bytes("From ") is some(offset) {
+    at += offset
+    follows_blank = stored[..at].ends_with("\n\n") or stored[..at].ends_with("\n\r\n")
+    if follows_blank and is_mail(mime.Headers.parse(stored[at..])) { return at }
+    at += "From ".size
+  }
+
+  none
+}
+
+fn is_mail(headers: mime.Headers) -> Bool {
+  ["Message-ID", "From", "Subject"].any(name => headers.get(name) is not none)
+}
+
+// Returns where the first body ends, if a Content-Length says so and can be believed. Such a body
+// isn't quoted, so it may have any line.
+fn end_by_length(stored: [u8]) -> Size? {
+  (lines, body_start) = try header.first_paragraph(stored)
+  ends = lines.split('\n').filter_map(line => {
+    (name, some(value)) = line.cut(':') else return none
+    if not name.equals_no_case_ascii("Content-Length") { return none }
+    length = try value.trim().parse_digits(10)
+    if length > stored.size - body_start { return none }
+    Size(body_start + length)
+  })
+
+  ends.filter(end => is_between_messages(stored[end..])).max()
+}
+
+fn is_between_messages(rest: [u8]) -> Bool {
+  next = rest.strip_prefix("\r\n") else rest.strip_prefix("\n") else rest
+  next.is_empty() or next.starts_with("From ")
+}
