@@ -224,6 +224,21 @@ test "a message with no header, no body or neither is still a message" with scen
   })
 }
 
+test "a header with a line that isn't a field stays a header" with scenarios {
+  id = "Message-ID: <1>\n"
+  (header, repaired) = each(
+    (">From ann\n{id}Content-Length: 4\n", "X-Stray-Line: >From ann\n{id}"),
+    ("Subject: a\nb\n{id}To: c,\nd\n", "Subject: a\n b\n{id}To: c,\n d\n"),
+    ("{id}oops\nA: b\n", "{id}X-Stray-Line: oops\nA: b\n"),
+    ("\u{feff}{id}", id),
+  )
+  expect_merged(
+    entry(header, "one\n"),
+    entry("{id}Status: R\n", "one\n"),
+    entry("{repaired}Status: R\n", "one\n"),
+  )
+}
+
 test "empty mailboxes merge into an empty one" with scenarios { expect_merged("", "", "") }
 
 fn refusal(exit_code: u8, message: Str) -> CommandResult {
