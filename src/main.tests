@@ -239,6 +239,45 @@ test "a header with a line that isn't a field stays a header" with scenarios {
   )
 }
 
+table OddLine | text: Str {
+  field       | "To: a\n"
+  folded      | "Cc: a,\n b\n"
+  open        | "Content-Type: text/plain;\n"
+  parameter   | "charset=utf-8\n"
+  words       | "Dear Ann\n"
+  spaced      | "X Mailer: a\n"
+  nameless    | ": a\n"
+  envelope    | ">From ann\n"
+  quoted      | ">>From ann\n"
+  length      | "Content-Length: 4\n"
+}
+
+type OddLines = List<OddLine> where it.size <= 4
+
+test "a Message-ID and flags count wherever they are before the first blank line" (
+  above: OddLines,
+  between: OddLines,
+  below: OddLines,
+  is_crlf: Bool,
+) with scenarios {
+  (id, start) = ("Message-ID: <1>\n", each("", "\u{feff}", " indented\n"))
+  flag = each("Status: R\n", "X-Mozilla-Status: 0001\n")
+  odd = [above, between, below].map(lines => lines.map(line => line.text).join(""))
+  header = "{start}{odd[0]}{id}{odd[1]}{flag}{odd[2]}\n"
+  message = "{separator}{header.replace("\n", if is_crlf { "\r\n" } else { "\n" })}one\n\n"
+  with_mailboxes(message, entry("{id}X-Status: F\n", "other\n"), () => {
+    expect run_command("-o out a b").stdout.ends_with("2 read, 1 written, 1 dropped\n")
+    merged = read_file("out") else panic("it was saved")
+    (written, body) = merged.replace("\r\n", "\n").cut_text("\n\n")
+    expect body == "one\n\n"
+    expect written.contains("\n{id}") and written.ends_with("\nStatus: R\nX-Status: F")
+
+    // The repaired header is read in the same way.
+    expect run_command("-o again out a").exit_code == 0
+    expect read_file("again") == merged
+  })
+}
+
 test "empty mailboxes merge into an empty one" with scenarios { expect_merged("", "", "") }
 
 fn refusal(exit_code: u8, message: Str) -> CommandResult {
