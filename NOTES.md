@@ -40,7 +40,11 @@
 - Keywords keep their case. One that has an ASCII control character or isn't UTF-8 is
   percent-encoded.
 - A malformed header is repaired so that its body stays the same. It gets its blank line, and a line
-  that isn't a field is indented, or is named X-Stray-Line if there's no field for it to continue.
+  that isn't a field is indented, or is named X-Stray-Line if there's no field for it to continue. A
+  byte-order mark at its start is removed.
+- A line that isn't a field may be the start of a body that has no blank line before it. But the
+  header goes on to the first blank line if it would otherwise miss its Message-ID, From, Subject or
+  flags.
 - Inputs are read as mboxrd, and the output is written that way. A Content-Length that ends exactly
   at a separator is believed, and that body is taken as unquoted. A body's bytes are those that an
   mboxrd reader gets back, except that a last line without a line ending gets one.

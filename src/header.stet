@@ -1,4 +1,4 @@
-// Reads and replaces the flags in a message's header.
+// Repairs a message's header, and reads and replaces the flags in it.
 import extra/mbox
 import extra/mime
 import ./flags { Flags, Keyword, Label }
@@ -6,6 +6,10 @@ import ./plain_reader { holds_flags, is_field, is_header_line, is_keyword_in, sh
 
 // The bit of X-Mozilla-Status with which Thunderbird marks a message as forwarded.
 const mozilla_forwarded = 0x1000
+
+const byte_order_mark = "\u{feff}"
+
+const stray_name = "X-Stray-Line: "
 
 const printable = ascii_set_where(byte => byte is '!'..='~')
 
@@ -17,6 +21,38 @@ table label_of(flag: mbox.Flag) -> Label? {
   :flagged  => :flagged
   :draft    => :draft
   :deleted  => none
+}
+
+// extra/mime may end a header at a line that isn't a field, in case the blank line is missing. If
+// that leaves out fields that the message needs, this makes it read on to the blank line.
+pub fn with_whole_header(take message: List<u8>) -> List<u8> {
+  claim plain_reader.body_of(result) == plain_reader.body_of(message)
+
+  headers = mime.Headers.parse(message)
+  if without_blank_line(headers.raw).size < headers.raw.size { return message }
+  (found, body_start) = first_paragraph(message) else return message
+  if not found.any(line => is_left_out(line, headers)) { return message }
+
+  // It does read on if the first and last lines are fields. An empty Status holds no flags.
+  var lines = found
+  if headers.raw.is_empty() { lines[0] = concat([stray_name, lines[0]]) }
+  lines.push("Status:".bytes)
+  cr = if message[..body_start].ends_with("\r\n") { "\r" } else { "" }
+  proof plain_reader.reads_back(lines, cr, message[body_start..])
+  joined(lines) + cr.bytes + "\n".bytes + message[body_start..]
+}
+
+// Whether `line` starts a field that a body is unlikely to have, and that `headers` lacks.
+fn is_left_out(line: [u8], headers: mime.Headers) -> Bool {
+  (name, some(value)) = line.cut(':') else return false
+  is_telling = match name.lower_ascii() {
+    "message-id" | "from" | "subject" => true
+    "x-status" | "x-keywords" | "x-mozilla-status" | "x-mozilla-keys" => true
+    "status" => value.trim().all(letter => letter is 'R' | 'O')
+    else => false
+  }
+
+  is_telling and headers.get(name.utf8_lossy()) is none
 }
 
 pub fn read_flags(message: [u8]) -> Flags {
@@ -140,24 +176,28 @@ fn kept_lines(headers: mime.Headers) -> List<List<u8>> {
   claim every line in result { is_header_line(line) and not holds_flags(line) }
 
   fields = headers.fields()
-  var kept = repaired(before_fields(headers, fields), in_field: false)
-  for field in fields { kept.append(repaired(field.raw, in_field: true)) }
+  before = before_fields(headers, fields)
+  var kept = repaired(before.strip_prefix(byte_order_mark) else before, is_open: false)
+  for field in fields {
+    kept.append(repaired(field.raw, is_open: closed_id(field) is none))
+  }
+
   kept
 }
 
 // A stray line, which neither starts a field nor is indented, continues the field before it. If
-// there's none, or that field is replaced, it gets a name of its own instead.
-fn repaired(lines: [u8], in_field: Bool) -> List<List<u8>> {
+// there's none, or that field is closed or replaced, it gets a name of its own instead.
+fn repaired(lines: [u8], is_open: Bool) -> List<List<u8>> {
   claim every line in result { is_header_line(line) and not holds_flags(line) }
 
-  var kept = List<List<u8>>(), is_dropping = false, can_continue = in_field
+  var kept = List<List<u8>>(), is_dropping = false, can_continue = is_open
   for at, line in lines.split('\n').list() {
     if line.is_empty() or line == "\r".bytes { continue }
     if at == 0 and is_replaced(line) {
       (is_dropping, can_continue) = (true, false)
     } else if at > 0 and line[0] is not ' ' | '\t' {
       is_dropping = false
-      kept.push(concat([if can_continue { " " } else { "X-Stray-Line: " }, line]))
+      kept.push(concat([if can_continue { " " } else { stray_name }, line]))
     } else if not is_dropping {
       kept.push(line)
     }
@@ -189,15 +229,33 @@ fn starts_field(line: [u8], name: Str) -> Bool {
     and line[..name.size].equals_no_case_ascii(name)
 }
 
-// Returns the lines before the first blank one, and where the text after that blank line starts.
-pub fn first_paragraph(text: [u8]) -> ([u8], Size)? {
-  var at: Size = 0
-  while text[at..].find('\n') is some(size) {
-    if size == 0 or text[at..].starts_with("\r\n") { return (text[..at], at + size + 1) }
-    at += size + 1
+// Returns the lines before the first blank one, without their LFs, and where the body then starts.
+pub fn first_paragraph(message: [u8]) -> (List<List<u8>>, Size)? {
+  claim if result is some((lines, body_start)) {
+    body_start <= message.size
+      and plain_reader.body_of(message) == message[body_start..]
+      and every line in lines { is_header_line(line) }
+  }
+
+  var lines = List<List<u8>>(), at: Size = 0
+  while message[at..].cut('\n') is (line, some(rest)) {
+    invariant at <= message.size
+    invariant plain_reader.body_of(message) == plain_reader.body_of(message[at..])
+    invariant every done in lines { is_header_line(done) }
+
+    at = message.size - rest.size
+    if line.is_empty() or line == "\r".bytes { return (lines, at) }
+    lines.push(line)
   }
 
   none
+}
+
+// Returns the value of a Message-ID that has its last bracket before any stray line.
+pub fn closed_id(field: mime.Field) -> [u8]? {
+  if not field.name.equals_no_case_ascii("message-id") { return none }
+  (value, _) = cut_at_stray_line(field.value)
+  if value.has('>') { value } else { none }
 }
 
 // Returns a field's first line with the indented ones that continue it, and then the rest.

@@ -110,6 +110,18 @@ test "a malformed header loses no line, and its text isn't taken for flags" {
     == "Subject: a\n wrapped\nX-Stray-Line: Dear Ann\nNote: b\n\nbody\n".bytes
 }
 
+test "a body with no blank line before it isn't taken for the header" {
+  text = each("Status: OK", "Date: Monday", "Subject: b", "From here on", "Note: b")
+  message = "Subject: a\nDear Ann\n{text}\nBye\n\nbody\n"
+  expect with_whole_header(message.bytes) == message.bytes
+}
+
+test "a header is read on to any field that it needs" {
+  field =
+    each("Message-ID: <1>", "From: b", "subject: b", "Status: RO", "X-Status: F", "X-Keywords: b")
+  expect body_of(with_whole_header("To: a\nb\n{field}\nc\n\nbody\n".bytes)) == "body\n".bytes
+}
+
 expect with_flags("no header\nContent-Length: 5\n", Flags {})
   == "\nno header\nContent-Length: 5\n".bytes
 

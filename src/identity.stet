@@ -2,6 +2,7 @@
 import extra/mime
 import ./collapse { Identity }
 import ./fingerprint
+import ./header
 
 pub fn of_message(message: [u8]) -> Identity {
   // A message that has a Message-ID is known by that alone, whatever its body.
@@ -16,7 +17,7 @@ fn message_id(message: [u8]) -> List<u8>? {
   headers = mime.Headers.parse(message)
   for field in headers.fields() {
     if not field.name.equals_no_case_ascii("message-id") { continue }
-    id = parse_id(field.value)
+    id = parse_id(header.closed_id(field) else field.value)
     if not id.is_empty() { return id }
   }
 

@@ -55,7 +55,7 @@ fn is_mail(headers: mime.Headers) -> Bool {
 // isn't quoted, so it may have any line.
 fn end_by_length(stored: [u8]) -> Size? {
   (lines, body_start) = try header.first_paragraph(stored)
-  ends = lines.split('\n').filter_map(line => {
+  ends = lines.filter_map(line => {
     (name, some(value)) = line.cut(':') else return none
     if not name.equals_no_case_ascii("Content-Length") { return none }
     length = try value.trim().parse_digits(10)

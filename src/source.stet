@@ -3,6 +3,7 @@ import io
 import sha256 { Sha256 }
 import system
 import extra/mbox
+import ./header
 import ./separators
 
 pub data Input { name: Text, path: Path }
@@ -60,17 +61,24 @@ pub fn Source.next(edit self) -> mbox.Message? {
     @waiting = Deque.of(separators.split(stored, found))
   }
 
-  @waiting.pop_front()
+  mended(try @waiting.pop_front())
 }
 
-// Whether `first` is the first of the messages, and the rest are `waiting`.
+fn mended(take message: mbox.Message) -> mbox.Message {
+  claim result.sender == message.sender and result.received_at == message.received_at
+  claim result.bytes == header.with_whole_header(message.bytes)
+
+  mbox.Message { ..message, bytes: header.with_whole_header(message.bytes) }
+}
+
+// Whether `first` is the first of the messages, mended, and the rest are `waiting`.
 spec fn passes_on(
   messages: [mbox.Message],
   first: mbox.Message?,
   waiting: Deque<mbox.Message>,
 ) -> Bool {
   messages.size == waiting.size + 1
-    and first == messages[0]
+    and first == mended(messages[0])
     and every at in 0..waiting.size { waiting[at] == messages[at + 1] }
 }
 
