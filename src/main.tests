@@ -284,6 +284,15 @@ test "a Message-ID and flags count wherever they are before the first blank line
   })
 }
 
+test "messages whose lines end in CR alone aren't taken for empty ones" with scenarios {
+  expect_merged(
+    "{separator}Subject: a\rMessage-ID: <1>\r\rone\r\n\n",
+    "{separator}Subject: a\rMessage-ID: <2>\r\rtwo\r\n\n",
+    entry("Subject: a\nMessage-ID: <1>\n", "one\r\n")
+      + entry("Subject: a\nMessage-ID: <2>\n", "two\r\n"),
+  )
+}
+
 test "empty mailboxes merge into an empty one" with scenarios { expect_merged("", "", "") }
 
 fn refusal(exit_code: u8, message: Str) -> CommandResult {
