@@ -461,6 +461,23 @@ fn Sample.is_same(self, other: Sample) -> Bool {
 
 type Mailboxes = List<List<Sample>> where 1 <= it.size <= 6
 
+test "a message is merged in the same way whatever its lines end in" (samples: List<Sample>)
+    with scenarios {
+  (ending, first) = (each("\r", "\r\n"), each("", "Status: O\n"))
+  var plain = "", other = ""
+  for sample in samples {
+    message = first + sample.entry([sample]).trim_prefix(separator).replace("\r\n", "\n")
+    plain += separator + message
+    other += "{separator}{message.trim_suffix("\n\n").replace("\n", ending)}\n\n"
+  }
+
+  with_mailboxes(plain, other, () => {
+    expect run_command("-o plain a").stdout.replace("a #", "b #")
+      == run_command("-o other b").stdout
+    expect read_file("other")?.replace(ending, "\n") == read_file("plain")
+  })
+}
+
 test "the output and the report match a plain model" (inputs: Mailboxes) with scenarios {
   var files = List<(Text, Text)>(), samples = List<Sample>(), places = List<Text>()
   for at, input in inputs {
