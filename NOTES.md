@@ -41,7 +41,7 @@
   percent-encoded.
 - A malformed header is repaired so that its body stays the same. It gets its blank line, and a line
   that isn't a field is indented, or is named X-Stray-Line if there's no field for it to continue. A
-  byte-order mark at its start is removed.
+  byte-order mark at its start is removed. If a message's lines end in CR alone, its header's get LF.
 - A line that isn't a field may be the start of a body that has no blank line before it. But the
   header goes on to the first blank line if it would otherwise miss its Message-ID, From, Subject or
   flags.

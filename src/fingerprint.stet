@@ -9,6 +9,14 @@ const line_breaks = ascii_set("\r\n")
 
 // `message` includes the header, which says how the body is encoded.
 pub fn of_body(message: [u8]) -> [u8; 32] {
+  // extra/mime wouldn't take a lone CR for the end of a boundary, or of a soft line break.
+  body_start = mime.Headers.parse(message).raw.size
+  body = message[body_start..]
+  if body.has(0) or not body.has('\r') { return of_parts(message) }
+  of_parts(concat([message[..body_start], header.without_lone_crs(body)]))
+}
+
+fn of_parts(message: [u8]) -> [u8; 32] {
   // Problems can be ignored, because whatever isn't parsed into parts is hashed as it was sent.
   (root, _) = mime.parse(message, mime.Limits { max_header_bytes: system.no_limit })
   var hash = Sha256.new()

@@ -108,9 +108,12 @@ table Line  | text: Str {
   last_c    | "--c--"
 }
 
-test "a tangled multipart has the same fingerprint with either line ending" (lines: List<Line>) {
+test "a tangled multipart has the same fingerprint with any line ending" (lines: List<Line>) {
   message = multipart([lines.map(line => line.text).join("\n")])
   expect is_same(message, message.replace("\n", "\r\n"))
+
+  (fields, some(body)) = message.cut_text("\n\n") else panic("it has a body")
+  expect is_same(message, "{fields}\n\n{body.replace("\n", "\r")}")
 }
 
 // Whatever the parser makes of it, a line that's left out of the hash could cost a message.

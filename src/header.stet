@@ -23,6 +23,33 @@ table label_of(flag: mbox.Flag) -> Label? {
   :deleted  => none
 }
 
+// extra/mime takes a message whose lines end in CR alone for one long field, with no body. This
+// ends its header's lines in LF.
+pub fn with_header_in_lines(take message: List<u8>) -> List<u8> {
+  // Nothing changes after the first blank line.
+  claim result.size == message.size
+  claim if message.find_bytes("\r\r") is some(at) { result[at + 2..] == message[at + 2..] }
+
+  size = mime.Headers.parse(message).raw.size
+  if not message[size..].trim().is_empty() { return message }
+
+  // In a header that does have its blank line, a single CR is just an odd character.
+  sign = if without_blank_line(message[..size]).size < size { "\r\r" } else { "\r" }
+  if not message.split('\n').any(line => line.trim().contains(sign)) { return message }
+
+  end = if message.find_bytes("\r\r") is some(at) { at + 2 } else { message.size }
+  without_lone_crs(message[..end]) + message[end..]
+}
+
+// Puts an LF in place of each CR that has none after it.
+pub fn without_lone_crs(text: [u8]) -> List<u8> {
+  claim result.size == text.size
+
+  List.filled_by(text.size, at => {
+    if text[at] == '\r' and text.get(at + 1) != '\n' { '\n' } else { text[at] }
+  })
+}
+
 // extra/mime may end a header at a line that isn't a field, in case the blank line is missing. If
 // that leaves out fields that the message needs, this makes it read on to the blank line.
 pub fn with_whole_header(take message: List<u8>) -> List<u8> {

@@ -66,9 +66,12 @@ pub fn Source.next(edit self) -> mbox.Message? {
 
 fn mended(take message: mbox.Message) -> mbox.Message {
   claim result.sender == message.sender and result.received_at == message.received_at
-  claim result.bytes == header.with_whole_header(message.bytes)
+  claim result.bytes == header.with_whole_header(header.with_header_in_lines(message.bytes))
 
-  mbox.Message { ..message, bytes: header.with_whole_header(message.bytes) }
+  mbox.Message {
+    ..message,
+    bytes: header.with_whole_header(header.with_header_in_lines(message.bytes)),
+  }
 }
 
 // Whether `first` is the first of the messages, mended, and the rest are `waiting`.
