@@ -61,6 +61,11 @@ test "a line in a part's header that isn't a field counts" {
   expect not is_same(multipart([part]), multipart([part.replace("Ann", "Bob")]))
 }
 
+test "indented text after a part's transfer encoding counts" {
+  part = "Content-Transfer-Encoding: 7bit\n \n  Pay Ann\n\nThanks"
+  expect not is_same(multipart([part]), multipart([part.replace("Ann", "Bob")]))
+}
+
 test "a part's transfer encoding is ignored even if it's folded" {
   folded = "Content-Transfer-Encoding:\n\tbase64\nA: b\n\naGk="
   expect is_same(multipart(["A: b\n\nhi"]), multipart([folded]))
