@@ -123,8 +123,8 @@ test "a tangled multipart has the same fingerprint with any line ending" (lines:
 
 // Whatever the parser makes of it, a line that's left out of the hash could cost a message.
 test "a word counts wherever it is in a tangled multipart" (before: List<Line>, after: List<Line>) {
-  line = each("Pay Ann", "From Ann", "Note: Ann", "begin with Ann")
-  lines = before.map(it => it.text) + [line] + after.map(it => it.text)
+  line = each("Pay Ann", "From Ann", "Note: Ann", "begin with Ann", "Ann")
+  lines = before.map(it => it.text) + [each("", " ", "\t") + line] + after.map(it => it.text)
   part = each("", "Content-Type: message/rfc822\n\n") + lines.join("\n")
   expect not is_same(multipart([part]), multipart([part.replace("Ann", "Bob")]))
 }
