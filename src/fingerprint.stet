@@ -70,16 +70,23 @@ fn without_trailing_spaces(line: [u8]) -> [u8] {
   line[..last + 1]
 }
 
-// Keeps the lines that aren't fields, since they may be text that was taken for the header.
+// Keeps every other line, since it may be text that was taken for the header.
 fn without_transfer_encoding(headers: mime.Headers) -> List<u8> {
   fields = headers.fields()
   var kept = copy header.before_fields(headers, fields)
   for field in fields {
     is_encoding = field.name.equals_no_case_ascii("content-transfer-encoding")
-    kept.extend(if is_encoding { header.cut_at_stray_line(field.raw).1 } else { field.raw })
+    kept.extend(if is_encoding { after_encoding(field.value) } else { field.raw })
   }
 
   kept
+}
+
+// Returns what follows the line that names the encoding.
+fn after_encoding(value: [u8]) -> [u8] {
+  (own_lines, stray_lines) = header.cut_at_stray_line(value)
+  indented = own_lines.trim_start().cut('\n').1 else []
+  value.last_items(indented.size + stray_lines.size)
 }
 
 // Returns none if decoding would skip some of the body, since two messages may differ just there.
