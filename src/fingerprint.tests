@@ -39,6 +39,14 @@ test "each part is decoded, even in an attached message" {
   )
 }
 
+test "an attached message is the same in Base64" {
+  (kind, message) = ("Content-Type: message/rfc822\n", "Subject: a\n\nhello")
+  expect is_same(
+    multipart(["{kind}\n{message}"]),
+    multipart([kind + encoded("base64", codec.base64(message))]),
+  )
+}
+
 test "everything in a multipart counts" {
   named = "Content-Type: text/plain; name=one\n\nb"
   other = each(
