@@ -137,6 +137,40 @@ test "a word counts wherever it is in a tangled multipart" (before: List<Line>, 
   expect not is_same(multipart([part]), multipart([part.replace("Ann", "Bob")]))
 }
 
+type Encoding = plain | base64 | printable
+type Layer = multipart | rfc822(Encoding) | global(Encoding)
+type Layers = List<Layer> where it.size <= 6
+
+fn in_encoding(encoding: Encoding, body: Str) -> Text {
+  match encoding {
+    :plain => "\n{body}"
+    :base64 => encoded("base64", codec.base64(body))
+    :printable => encoded("quoted-printable", body.replace("=", "=3D").replace("-", "=2D"))
+  }
+}
+
+// Wraps `text` in each layer in turn. Without `is_encoded`, it's all left plain.
+fn wrapped(text: Str, encoding: Encoding, layers: [Layer], is_encoded: Bool) -> Text {
+  var part = in_encoding(if is_encoded { encoding } else { :plain }, text)
+  for at, layer in layers {
+    part = match layer {
+      :multipart => "Content-Type: multipart/mixed; boundary={at}\n\n--{at}\n{part}\n--{at}--\n"
+      :rfc822(own) | :global(own) => {
+        kind = if layer is :rfc822(_) { "rfc822" } else { "global" }
+        "Content-Type: message/{kind}\n" + in_encoding(if is_encoded { own } else { :plain }, part)
+      }
+    }
+  }
+
+  part
+}
+
+test "no transfer encoding counts, at any level" (encoding: Encoding, layers: Layers) {
+  message = wrapped("Pay Ann", encoding, layers, is_encoded: true)
+  expect is_same(message, wrapped("Pay Ann", encoding, layers, is_encoded: false))
+  expect not is_same(message, wrapped("Pay Bob", encoding, layers, is_encoded: true))
+}
+
 test "two texts match just when their lines do" (a: List<Letter>, b: List<Letter>) {
   (first, second) = (a.map(it => it.text).join(""), b.map(it => it.text).join(""))
   expect normalized(first) == plainly_normalized(first).bytes
