@@ -26,7 +26,7 @@
   lines at the end of a body or a part, since mailboxes disagree about those.
 - Each part of a multipart is decoded by itself. Its boundaries, and its parts' headers apart from
   Content-Transfer-Encoding, count as body, and so does any line there that isn't a field. Charsets
-  aren't converted.
+  aren't converted. An attached message is decoded and then read in the same way, up to eight deep.
 - A part that holds a NUL byte is binary, and is compared exactly once it's decoded.
 - Damaged Base64 or uuencode, and an unknown encoding, are compared undecoded.
 - Message-IDs are compared byte for byte, in their own case, without folding, angle brackets or the

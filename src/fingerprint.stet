@@ -7,26 +7,38 @@ import ./header
 
 const line_breaks = ascii_set("\r\n")
 
+// Problems can be ignored, because whatever isn't parsed into parts is hashed as it was sent.
+const limits = mime.Limits { max_header_bytes: system.no_limit }
+
+// Each encoded message inside another is a copy in memory, and a sender chooses how many there are.
+const max_encoded_depth = 8
+
 // `message` includes the header, which says how the body is encoded.
 pub fn of_body(message: [u8]) -> [u8; 32] {
-  // extra/mime wouldn't take a lone CR for the end of a boundary, or of a soft line break.
-  body_start = mime.Headers.parse(message).raw.size
-  body = message[body_start..]
-  if body.has(0) or not body.has('\r') { return of_parts(message) }
-  of_parts(concat([message[..body_start], header.without_lone_crs(body)]))
-}
-
-fn of_parts(message: [u8]) -> [u8; 32] {
-  // Problems can be ignored, because whatever isn't parsed into parts is hashed as it was sent.
-  (root, _) = mime.parse(message, mime.Limits { max_header_bytes: system.no_limit })
+  text = with_lines_from(message, mime.Headers.parse(message).raw.size)
   var hash = Sha256.new()
-  add_body(edit hash, message, root)
+  add_body(edit hash, text, mime.parse(text, limits).0, depth: 0)
   hash.digest()
 }
 
-fn add_body(edit hash: Sha256, message: [u8], part: mime.Part) {
+// extra/mime wouldn't take a lone CR for the end of a boundary, or of a soft line break.
+fn with_lines_from(message: [u8], start: Size) -> List<u8> {
+  rest = message[start..]
+  if rest.has(0) or not rest.has('\r') { return message }
+  concat([message[..start], header.without_lone_crs(rest)])
+}
+
+// `depth` is how many encoded messages this part is inside.
+fn add_body(edit hash: Sha256, message: [u8], part: mime.Part, depth: Int) {
   if part.parts.is_empty() {
-    add_piece(edit hash, decoded(part) else part.body)
+    match decoded(part) {
+      some(content) if is_encoded_message(part) and depth < max_encoded_depth => {
+        add_attached(edit hash, with_lines_from(content, 0), depth + 1)
+      }
+      some(content) => add_piece(edit hash, content)
+      none => add_piece(edit hash, part.body)
+    }
+
     return
   }
 
@@ -35,11 +47,26 @@ fn add_body(edit hash: Sha256, message: [u8], part: mime.Part) {
   for child in part.parts {
     add_piece(edit hash, message[at..child.start])
     add_piece(edit hash, without_transfer_encoding(child.headers))
-    add_body(edit hash, message, child)
+    add_body(edit hash, message, child, depth)
     at = child.end
   }
 
   add_piece(edit hash, message[at..part.end])
+}
+
+// extra/mime only looks inside an attached message that has no transfer encoding.
+fn is_encoded_message(part: mime.Part) -> Bool {
+  part.headers.content_type() is "message/rfc822" | "message/global"
+    and part.headers.transfer_encoding() != :identity
+}
+
+// Adds the same pieces as for an unencoded message, which is a single part with nothing around it.
+fn add_attached(edit hash: Sha256, message: [u8], depth: Int) {
+  (root, _) = mime.parse(message, limits)
+  add_piece(edit hash, [])
+  add_piece(edit hash, without_transfer_encoding(root.headers))
+  add_body(edit hash, message, root, depth)
+  add_piece(edit hash, [])
 }
 
 // Each piece has its size in front, so that content can't pass for the start of the next piece.

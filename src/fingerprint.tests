@@ -99,7 +99,8 @@ test "parts beyond the parser's limits still count" {
   parts: List<Text> = List.filled_by(10_001, _ => "\na")
   expect not is_same(multipart(parts + ["\nb"]), multipart(parts + ["\nc"]))
 
-  nested = "Content-Type: message/rfc822\n\n".repeat(200)
+  encoding = each("7bit", "quoted-printable")
+  nested = ("Content-Type: message/rfc822\n" + encoded(encoding, "")).repeat(200)
   expect not is_same("{nested}\nb", "{nested}\nc")
 }
 
