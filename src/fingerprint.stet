@@ -15,17 +15,26 @@ const max_encoded_depth = 8
 
 // `message` includes the header, which says how the body is encoded.
 pub fn of_body(message: [u8]) -> [u8; 32] {
-  text = with_lines_from(message, mime.Headers.parse(message).raw.size)
+  fields = mime.Headers.parse(message).raw
+  body = message[fields.size..]
+  if not has_cr_line_endings(body) { return of_parts(message) }
+
+  // Without a blank line, the body's new lines could be taken for more of the header.
+  blank = if header.has_blank_line(fields) { "" } else { "\n" }
+  of_parts(concat([fields, blank, header.without_lone_crs(body)]))
+}
+
+fn of_parts(message: [u8]) -> [u8; 32] {
   var hash = Sha256.new()
-  add_body(edit hash, text, mime.parse(text, limits).0, depth: 0)
+  add_body(edit hash, message, mime.parse(message, limits).0, depth: 0)
   hash.digest()
 }
 
 // extra/mime wouldn't take a lone CR for the end of a boundary, or of a soft line break.
-fn with_lines_from(message: [u8], start: Size) -> List<u8> {
-  rest = message[start..]
-  if rest.has(0) or not rest.has('\r') { return message }
-  concat([message[..start], header.without_lone_crs(rest)])
+fn has_cr_line_endings(text: [u8]) -> Bool {
+  text.has('\r')
+    and not text.has(0)
+    and text.split('\n').any(line => (line.strip_suffix("\r") else line).has('\r'))
 }
 
 // `depth` is how many encoded messages this part is inside.
@@ -33,7 +42,8 @@ fn add_body(edit hash: Sha256, message: [u8], part: mime.Part, depth: Int) {
   if part.parts.is_empty() {
     match decoded(part) {
       some(content) if is_encoded_message(part) and depth < max_encoded_depth => {
-        add_attached(edit hash, with_lines_from(content, 0), depth + 1)
+        text = if has_cr_line_endings(content) { header.without_lone_crs(content) } else { content }
+        add_attached(edit hash, text, depth + 1)
       }
       some(content) => add_piece(edit hash, content)
       none => add_piece(edit hash, part.body)

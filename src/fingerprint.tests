@@ -29,6 +29,11 @@ test "any other difference counts" {
   expect not is_same("\na b\nc", "\n{other}")
 }
 
+test "a body that has no blank line before it counts whole, even with lone CRs" {
+  message = "A: b\nDear Ann\rNote: c\r\rBye\r\n"
+  expect not is_same(message, message.replace("Ann", "Bob"))
+}
+
 test "each part is decoded, even in an attached message" {
   plain = "\nhello"
   base64 = encoded("base64", "aGVsbG8=")

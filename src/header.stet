@@ -34,7 +34,7 @@ pub fn with_header_in_lines(take message: List<u8>) -> List<u8> {
   if not message[size..].trim().is_empty() { return message }
 
   // In a header that does have its blank line, a single CR is just an odd character.
-  sign = if without_blank_line(message[..size]).size < size { "\r\r" } else { "\r" }
+  sign = if has_blank_line(message[..size]) { "\r\r" } else { "\r" }
   if not message.split('\n').any(line => line.trim().contains(sign)) { return message }
 
   end = if message.find_bytes("\r\r") is some(at) { at + 2 } else { message.size }
@@ -56,9 +56,10 @@ pub fn with_whole_header(take message: List<u8>) -> List<u8> {
   claim plain_reader.body_of(result) == plain_reader.body_of(message)
 
   headers = mime.Headers.parse(message)
-  if without_blank_line(headers.raw).size < headers.raw.size { return message }
+  if has_blank_line(headers.raw) { return message }
   (found, body_start) = first_paragraph(message) else return message
-  if not found.any(line => is_left_out(line, headers)) { return message }
+  names = Set.of(headers.fields().map(field => field.name.bytes.lower_ascii()))
+  if not found.any(line => is_left_out(line, names)) { return message }
 
   // It does read on if the first and last lines are fields. An empty Status holds no flags.
   var lines = found
@@ -66,11 +67,14 @@ pub fn with_whole_header(take message: List<u8>) -> List<u8> {
   lines.push("Status:".bytes)
   cr = if message[..body_start].ends_with("\r\n") { "\r" } else { "" }
   proof plain_reader.reads_back(lines, cr, message[body_start..])
-  joined(lines) + cr.bytes + "\n".bytes + message[body_start..]
+  whole = joined(lines) + cr.bytes + "\n".bytes + message[body_start..]
+
+  // It still stops at a line that looks like a boundary, and then that does start the body.
+  if has_blank_line(mime.Headers.parse(whole).raw) { whole } else { message }
 }
 
-// Whether `line` starts a field that a body is unlikely to have, and that `headers` lacks.
-fn is_left_out(line: [u8], headers: mime.Headers) -> Bool {
+// Whether `line` starts a field that a body is unlikely to have, and isn't in `lowercase_names`.
+fn is_left_out(line: [u8], lowercase_names: Set<List<u8>>) -> Bool {
   (name, some(value)) = line.cut(':') else return false
   is_telling = match name.lower_ascii() {
     "message-id" | "from" | "subject" => true
@@ -79,7 +83,7 @@ fn is_left_out(line: [u8], headers: mime.Headers) -> Bool {
     else => false
   }
 
-  is_telling and headers.get(name.utf8_lossy()) is none
+  is_telling and not lowercase_names.has(name.lower_ascii())
 }
 
 pub fn read_flags(message: [u8]) -> Flags {
@@ -300,6 +304,8 @@ pub fn before_fields(headers: mime.Headers, fields: [mime.Field]) -> [u8] {
   lines = without_blank_line(headers.raw)
   lines[..lines.size - fields.sum(field => field.raw.size)]
 }
+
+pub fn has_blank_line(header: [u8]) -> Bool { without_blank_line(header).size < header.size }
 
 fn without_blank_line(header: [u8]) -> [u8] {
   for blank in ["\r\n", "\n"] {

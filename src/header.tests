@@ -111,7 +111,7 @@ test "a malformed header loses no line, and its text isn't taken for flags" {
 }
 
 test "a body with no blank line before it isn't taken for the header" {
-  text = each("Status: OK", "Date: Monday", "Subject: b", "From here on", "Note: b")
+  text = each("Note: b", "Status: OK", "Date: Monday", "Subject: b", "From here on", "--b\nFrom: b")
   message = "Subject: a\nDear Ann\n{text}\nBye\n\nbody\n"
   expect with_whole_header(message.bytes) == message.bytes
 }

@@ -110,6 +110,7 @@ test "a From line that has no header after it has to look like a separator" with
     ("From ", 2),
     ("From root", 1),
     ("From here on", 1),
+    ("From : a", 1),
   )
   with_mailboxes(entry("", "x\n") + "{line}\nNote: b\n\ny\n", "", () => {
     expect run_command("-o out a").stdout == "{count} read, {count} written, 0 dropped\n"

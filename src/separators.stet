@@ -40,14 +40,15 @@ fn next_separator(stored: [u8]) -> Size? {
   while stored[at..].find_bytes("From ") is some(offset) {
     at += offset
     follows_blank = stored[..at].ends_with("\n\n") or stored[..at].ends_with("\n\r\n")
-    if follows_blank and is_mail(mime.Headers.parse(stored[at..])) { return at }
+    if follows_blank and is_mail(stored[at..].cut('\n').1 else []) { return at }
     at += "From ".size
   }
 
   none
 }
 
-fn is_mail(headers: mime.Headers) -> Bool {
+fn is_mail(text: [u8]) -> Bool {
+  headers = mime.Headers.parse(text)
   ["Message-ID", "From", "Subject"].any(name => headers.get(name) is not none)
 }
 

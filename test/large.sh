@@ -53,3 +53,12 @@ awk 'BEGIN {
 }' > keywords.mbox
 "$PROGRAM" -o labeled.mbox keywords.mbox keywords.mbox > report
 cmp keywords.mbox labeled.mbox
+
+# Nor may a malformed header that has a great many fields.
+awk 'BEGIN {
+  print "From ann@example.com Thu Jan  1 00:00:01 2015"
+  for (n = 0; n < 400000; n++) print (n < 200000 ? "A: b" : "Subject: c")
+  print "stray\n\nbody\n"
+}' > fields.mbox
+"$PROGRAM" -o repaired.mbox fields.mbox fields.mbox > report
+[ "$(tail -n 1 report)" = '2 read, 1 written, 1 dropped' ]
