@@ -1,14 +1,27 @@
 # Notes
 
 ## Open questions
+- **Should a copy be dropped without a warning if it has more in it than its survivor?** It is, when
+  they share a Message-ID. That loses a message that has run into the one before it. It can happen if
+  files were joined by `cat` after a cut-off line or with a byte-order mark, if a wrong Content-Length
+  ends exactly at a later separator, or if a separator such as "From root" has no blank line before
+  it. The report could mark each copy whose body differs, but would then mark mailing lists' footers
+  too.
 - **Should two messages without a Message-ID be the same when only their bodies match?** SPEC.md
   says so, and the program follows it. So a nightly "backup OK", or notes that have a subject and an
   empty body, collapse into one although their dates, senders and subjects differ. The report marks
   each such copy "same body".
 - **Should a damaged first copy win?** SPEC.md says that the first copy's body survives, so it does,
   even if it was cut short and a later copy with its Message-ID is whole.
-- **Are Gmail's labels keywords?** They're taken not to be. X-Gmail-Labels is an ordinary field, so a
-  survivor has its first copy's, and those of later copies aren't added.
+- **Should flags be believed whoever wrote them?** They are, letter by letter and from every field. So
+  a sender's "X-Status: Delivered" means deleted, and so does an old "X-Status: D" beside an
+  X-Mozilla-Status that says otherwise. Words could be ignored, and Thunderbird's field could win.
+- **Are there mailboxes that neither quote "From " lines nor give lengths?** They're taken not to be.
+  In one, a line like "From 10:30 on 3 May 2024 we're shut" cuts its message in two, and its own words
+  are lost.
+- **Are Gmail's labels keywords, and Evolution's marks flags?** They're taken not to be.
+  X-Gmail-Labels and X-Evolution are ordinary fields, so a survivor has its first copy's, and those of
+  later copies aren't added. Thunderbird's "deleted on the IMAP server" mark is just removed.
 
 ## Rules that must always hold
 1. No message goes missing: each one is written, or is listed as a duplicate of exactly one written
@@ -27,8 +40,10 @@
 - Each part of a multipart is decoded by itself. Its boundaries, and its parts' headers apart from
   Content-Transfer-Encoding, count as body, and so does any line there that isn't a field. Charsets
   aren't converted. An attached message is decoded and then read in the same way, up to eight deep.
-- A part that holds a NUL byte is binary, and is compared exactly once it's decoded.
-- Damaged Base64 or uuencode, and an unknown encoding, are compared undecoded.
+- A part that holds a NUL byte is binary, and is compared exactly once it's decoded. Any other is
+  taken for text, whatever its type.
+- Damaged Base64 or uuencode, and an unknown encoding, are compared undecoded. Base64 without its
+  padding is damaged. The file name on uuencode's `begin` line isn't compared.
 - Message-IDs are compared byte for byte, in their own case, without folding, angle brackets or the
   comments around those. A malformed one is compared whole. An empty one, such as `<>`, is no
   Message-ID, and of several the first counts.
@@ -52,10 +67,13 @@
   with a lone dash or is empty. Any other, such as "From root", does so only between a blank line and
   a header that has a Message-ID, From or Subject, and can't start a file. Just before or after such
   a line, a Content-Length doesn't keep a separator of the usual kind inside a body.
-- A survivor's separator has its first copy's sender, and its date in UTC. If that date can't be
-  read, the Date field's is used, or else the start of 1970.
+- A survivor's separator has its first copy's sender, with _ for a space, and its date in UTC. If that
+  date can't be read, as when it has a zone's name or no seconds, the Date field's is used, or else
+  the start of 1970.
 - The "folder internal data" message of Dovecot and Alpine is merged like any other.
 - Each input is read twice, so it has to be a regular file, and the merge fails if it changes between
   the two readings. Inputs aren't locked.
 - A new output can be read only by its owner. Without `--force`, its name is checked at the start and
   just before it's saved, so only a file that appears in that last moment can be replaced.
+- A merge that's stopped by Ctrl-C or a kill may leave a hidden `.saving~` file beside the output. The
+  next merge to that name removes it.

@@ -16,8 +16,12 @@ It prints each dropped copy and its survivor. `#2` is the second message of that
 
 Name your most trusted file first. Before you delete the originals, look over the "same body" lines,
 since senders, dates and subjects aren't compared. An existing output is only replaced with `--force`,
-and never if it's an input. Memory holds one message at a time, and a few hundred bytes for each of
-the others. NOTES.md has the finer rules.
+and never if it's an input. Name each file by itself, and don't join them with `cat`, which can hide
+one message inside another.
+
+Memory holds one message at a time, and a few hundred bytes for each of the others. But a
+Content-Length that's far too large makes it hold twice that much of the file. NOTES.md has the finer
+rules.
 
 | Exit code | Meaning |
 |-|-|
@@ -31,7 +35,8 @@ the others. NOTES.md has the finer rules.
 These hold for every merge that succeeds. That a merge does succeed is only tested.
 
 **Reading.** Every file that's named is read, in order, until extra/mbox finds no more messages in it.
-Each message that's found is given a fate. Finding where a message starts and ends is only tested.
+Each message that's found is given a fate. Finding where a message starts and ends, and undoing its
+quoting, are only tested.
 
 **Deciding.** Given each message's Message-ID or fingerprint, and its flags, whose reading is only
 tested:
