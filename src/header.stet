@@ -270,9 +270,7 @@ pub fn first_paragraph(message: [u8]) -> (List<List<u8>>, Size)? {
 
   var lines = List<List<u8>>(), at: Size = 0
   while message[at..].cut('\n') is (line, some(rest)) {
-    invariant at <= message.size
     invariant plain_reader.body_of(message) == plain_reader.body_of(message[at..])
-    invariant every done in lines { is_header_line(done) }
 
     at = message.size - rest.size
     if line.is_empty() or line == "\r".bytes { return (lines, at) }

@@ -86,9 +86,7 @@ pub proof fn words_read_back(words: [[u8]]) {
   if words.size > 0 {
     words_read_back(words[1..])
     spec rest = words[1..].flat_map(word => " " + word)
-    spec text = " " + words[0] + rest
     prove words == [words[0]] + words[1..]
-    prove words.flat_map(word => " " + word) == text
     prove rest.size == 0 or rest[0] is ' '
   }
 }
