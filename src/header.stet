@@ -26,7 +26,8 @@ table label_of(flag: mbox.Flag) -> Label? {
 // extra/mime takes a message whose lines end in CR alone for one long field, with no body. This
 // ends its header's lines in LF.
 pub fn with_header_in_lines(take message: List<u8>) -> List<u8> {
-  // Nothing changes after the first blank line.
+  // A message in which a body was found is left alone, and so is all that follows a blank line.
+  claim result == message or message[mime.Headers.parse(message).raw.size..].trim().is_empty()
   claim result.size == message.size
   claim if message.find_bytes("\r\r") is some(at) { result[at + 2..] == message[at + 2..] }
 
@@ -54,6 +55,7 @@ pub fn without_lone_crs(text: [u8]) -> List<u8> {
 // that leaves out fields that the message needs, this makes it read on to the blank line.
 pub fn with_whole_header(take message: List<u8>) -> List<u8> {
   claim plain_reader.body_of(result) == plain_reader.body_of(message)
+  claim if plain_reader.body_of(message) is none { result == message }
 
   headers = mime.Headers.parse(message)
   if has_blank_line(headers.raw) { return message }
