@@ -393,6 +393,57 @@ test "the report names each dropped copy and its survivor" with scenarios {
   })
 }
 
+fn expect_report(a: Str, b: Str, expected: Str) {
+  with_mailboxes(a, b, () => {
+    expect run_command("-o out a b") == CommandResult { stdout: expected }
+  })
+}
+
+test "a copy that another message has run into is reported as different" with scenarios {
+  expect_report(
+    entry("Message-ID: <1@x>\n", "hello world\n"),
+    "{separator}Message-ID: <1@x>\n\nhello wo" + entry("Message-ID: <2@x>\n", "only here\n"),
+    "b #1 merged into a #1 (output #1): same Message-ID <1@x>, different body\n"
+      + "2 read, 1 written, 1 dropped (1 with a different body)\n",
+  )
+}
+
+test "a copy whose Content-Length takes in a message is reported as different" with scenarios {
+  body = "hi\n\n{separator}Message-ID: <2@x>\n\nonly here\n"
+  expect_report(
+    entry("Message-ID: <1@x>\n", "hi\n"),
+    entry("Message-ID: <1@x>\nContent-Length: {body.size}\n", body)
+      + entry("Message-ID: <3@x>\n", "three\n"),
+    "b #1 merged into a #1 (output #1): same Message-ID <1@x>, different body\n"
+      + "3 read, 2 written, 1 dropped (1 with a different body)\n",
+  )
+}
+
+test "each whole copy after one that was cut off is reported as different" with scenarios {
+  cut = entry("Message-ID: <1@x>\n", "hello wo\n")
+  whole = entry("Message-ID: <1@x>\n", "hello world\n")
+  expect_report(
+    cut + entry("Subject: n\n", "note\n"),
+    whole + whole + entry("Subject: other\n", "note\n") + cut,
+    "b #1 merged into a #1 (output #1): same Message-ID <1@x>, different body\n"
+      + "b #2 merged into a #1 (output #1): same Message-ID <1@x>, different body\n"
+      + "b #3 merged into a #2 (output #2): same body\n"
+      + "b #4 merged into a #1 (output #1): same Message-ID <1@x>\n"
+      + "6 read, 2 written, 4 dropped (2 with a different body)\n",
+  )
+}
+
+test "another subject or encoding doesn't make a body different" with scenarios {
+  expect_report(
+    entry("Message-ID: <1@x>\nSubject: hi\n", "hello\nworld\n"),
+    entry(
+      "Message-ID: <1@x>\nSubject: [list] hi\nContent-Transfer-Encoding: base64\n",
+      "aGVsbG8gIA0Kd29ybGQNCg==\n",
+    ),
+    "b #1 merged into a #1 (output #1): same Message-ID <1@x>\n2 read, 1 written, 1 dropped\n",
+  )
+}
+
 test "a file's name can't put control characters in the report" with scenarios {
   with_files([("a\u{1b}", entry("", "x\n").repeat(2))], () => {
     expect run_command("-o out a\u{1b}").stdout
