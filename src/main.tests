@@ -433,6 +433,17 @@ test "each whole copy after one that was cut off is reported as different" with 
   )
 }
 
+test "wherever a file was cut and joined, what follows is written or warned of" with scenarios {
+  one = entry("Message-ID: <1>\nSubject: a\n", "hello\n")
+  cut = one[..each(0..=one.size)]
+  next = entry(each("", "Message-ID: <1>\n", "Message-ID: <2>\n"), "only here\n")
+  with_mailboxes(one, "{one}{cut}{next}", () => {
+    report = run_command("-o out a b").stdout
+    merged = read_file("out") else panic("it was saved")
+    expect merged.contains("only here") != report.ends_with(" (1 with a different body)\n")
+  })
+}
+
 test "another subject or encoding doesn't make a body different" with scenarios {
   expect_report(
     entry("Message-ID: <1@x>\nSubject: hi\n", "hello\nworld\n"),
@@ -538,11 +549,16 @@ test "the output and the report match a plain model" (inputs: Mailboxes) with sc
     places.append(List.filled_by(input.size, n => "in{at} #{n + 1}"))
   }
 
-  var merged = "", listing = "", written = List<Sample>()
+  var merged = "", listing = "", written = List<Sample>(), different = 0
   for at, sample in samples {
     if written.find_where(it => it.is_same(sample)) is some(position) {
       first = samples.find_where(it => it.is_same(sample)) else panic("it's the same as itself")
-      why = if sample.id is some(id) { "Message-ID <{id}>" } else { "body" }
+      var why = if sample.id is some(id) { "Message-ID <{id}>" } else { "body" }
+      if sample.wording != written[position].wording {
+        why += ", different body"
+        different += 1
+      }
+
       listing += "{places[at]} merged into {places[first]} (output #{position + 1}): same {why}\n"
     } else {
       written.push(sample)
@@ -550,7 +566,8 @@ test "the output and the report match a plain model" (inputs: Mailboxes) with sc
     }
   }
 
-  listing += "{samples.size} read, {written.size} written, {samples.size - written.size} dropped\n"
+  listing += "{samples.size} read, {written.size} written, {samples.size - written.size} dropped"
+  listing += if different > 0 { " ({different} with a different body)\n" } else { "\n" }
   with_files(files, () => {
     names = files.map(((name, _)) => name).join(" ")
     expect run_command("-o out {names}") == CommandResult { stdout: listing }
