@@ -1,12 +1,6 @@
 # Notes
 
 ## Open questions
-- **Should a copy be dropped without a warning if it has more in it than its survivor?** It is, when
-  they share a Message-ID. That loses a message that has run into the one before it. It can happen if
-  files were joined by `cat` after a cut-off line or with a byte-order mark, if a wrong Content-Length
-  ends exactly at a later separator, or if a separator such as "From root" has no blank line before
-  it. The report could mark each copy whose body differs, but would then mark mailing lists' footers
-  too.
 - **Should two messages without a Message-ID be the same when only their bodies match?** SPEC.md
   says so, and the program follows it. So a nightly "backup OK", or notes that have a subject and an
   empty body, collapse into one although their dates, senders and subjects differ. The report marks
@@ -33,6 +27,7 @@
 5. A survivor is marked deleted only if every copy was.
 6. A survivor's body is the bytes of its first copy.
 7. My mailboxes are never changed, and I never get half of a merged file.
+8. A dropped copy is marked "different body" exactly when its body differs from its survivor's.
 
 ## Other rules
 - A fingerprint takes CR LF, LF and a lone CR for line endings, and tabs for spaces. It ignores blank

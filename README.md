@@ -14,10 +14,19 @@ It prints each dropped copy and its survivor. `#2` is the second message of that
     examples/backup.mbox #3 merged into examples/laptop.mbox #1 (output #1): same Message-ID <lunch@example.com>
     5 read, 3 written, 2 dropped
 
-Name your most trusted file first. Before you delete the originals, look over the "same body" lines,
-since senders, dates and subjects aren't compared. An existing output is only replaced with `--force`,
-and never if it's an input. Name each file by itself, and don't join them with `cat`, which can hide
-one message inside another.
+If a dropped copy's body doesn't match its survivor's, its line says so, and the totals count it.
+
+    b #1 merged into a #1 (output #1): same Message-ID <1@x>, different body
+    2 read, 1 written, 1 dropped (1 with a different body)
+
+**Before you delete the originals, check the "different body" lines.** The difference may be just a
+mailing list's footer. But the survivor may have been cut off, or another message may have run into
+the dropped copy, and that text isn't in the merged file. Look over the "same body" lines too, since
+senders, dates and subjects aren't compared.
+
+Name your most trusted file first. An existing output is only replaced with `--force`, and never if
+it's an input. Name each file by itself, and don't join them with `cat`, which can hide one message
+inside another.
 
 Memory holds one message at a time, and a few hundred bytes for each of the others. But a
 Content-Length that's far too large makes it hold twice that much of the file. NOTES.md has the finer
@@ -59,8 +68,9 @@ file. So the separator line, the quoting and the saving are only tested.
 
 **Reporting.** After the save, the report prints a line for each dropped copy, in order, and then the
 totals, and nothing else. Each line is made from that copy's place, its survivor's place and the
-survivor's number in the output. The totals are made from the true numbers read and dropped. Putting
-these into words is only tested.
+survivor's number in the output. A copy is noted as different exactly when its body's fingerprint
+isn't its survivor's. The totals are made from the true number read and the list of dropped copies.
+Putting these into words, and counting the different ones, are only tested.
 
 **Your files.** The only change that the program makes to any file is to save the output that you
 named. That doesn't begin until the system has said that there's no such file or, with `--force`, that

@@ -4,8 +4,8 @@ import ./flags { Flags, Label }
 // Two messages are the same exactly when their identities are equal.
 pub type Identity = message_id(List<u8>) | body([u8; 32])
 
-// What the decision needs to know about one input message.
-pub data Summary { identity: Identity, flags: Flags }
+// What the decision and the report need to know about one input message.
+pub data Summary { identity: Identity, fingerprint: [u8; 32], flags: Flags }
 
 // A survivor is named by its position among all the input messages.
 pub type Fate = survives(Flags) | merged_into(Size)

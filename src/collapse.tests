@@ -1,5 +1,6 @@
 fn summary(id: Str, labels: [Label] = [], is_deleted: Bool = false) -> Summary {
-  Summary { identity: :message_id(id.bytes), flags: Flags { labels: Set.of(labels), is_deleted } }
+  flags = Flags { labels: Set.of(labels), is_deleted }
+  Summary { identity: :message_id(id.bytes), fingerprint: [0; 32], flags }
 }
 
 expect collapse([]).is_empty()
@@ -26,6 +27,7 @@ test "deleted has to be unanimous" {
 }
 
 test "a Message-ID never matches a fingerprint, even with the same bytes" {
-  by_body = Summary { identity: :body([u8('a'); 32]), flags: Flags {} }
+  fingerprint = [u8('a'); 32]
+  by_body = Summary { identity: :body(fingerprint), fingerprint, flags: Flags {} }
   expect collapse([by_body, summary("a".repeat(32))]).all(fate => fate is :survives(_))
 }

@@ -5,6 +5,7 @@ import zone
 import extra/mbox
 import extra/mime
 import ./collapse { Fate, Summary, survivor_count }
+import ./fingerprint
 import ./flags { Flags }
 import ./header
 import ./identity
@@ -70,10 +71,7 @@ pub fn survey(inputs: [Input]) -> Survey {
       invariant Source.next.calls.size == messages.size + done and ends_with_files(mailboxes)
       invariant summarizes(messages, messages_read())
 
-      messages.push(Summary {
-        identity: identity.of_message(message.bytes),
-        flags: header.read_flags(message.bytes),
-      })
+      messages.push(summary_of(message.bytes))
     }
 
     mailboxes.push(Mailbox { input, start, end: messages.size, digest: file.digest() })
@@ -82,9 +80,19 @@ pub fn survey(inputs: [Input]) -> Survey {
   Survey { mailboxes, messages }
 }
 
+fn summary_of(message: [u8]) -> Summary {
+  known_by = identity.of_message(message)
+  Summary {
+    identity: known_by,
+    fingerprint: if known_by is :body(own) { own } else { fingerprint.of_body(message) },
+    flags: header.read_flags(message),
+  }
+}
+
 spec fn summarizes(summaries: [Summary], messages: [mbox.Message]) -> Bool {
   summaries.size == messages.size and every at, summary in summaries {
     summary.identity == identity.of_message(messages[at].bytes)
+      and summary.fingerprint == fingerprint.of_body(messages[at].bytes)
       and identical(summary.flags, header.read_flags(messages[at].bytes))
   }
 }

@@ -8,7 +8,7 @@ import ./mailboxes { Survey, start_of }
 data Place { mailbox: Size, number: Size }
 
 // `at` is the dropped copy's position among all the input messages.
-data Duplicate { at: Size, place: Place, survivor: Place, output_number: Size }
+data Duplicate { at: Size, place: Place, survivor: Place, output_number: Size, is_different: Bool }
 
 // Prints a line for each dropped copy, in the order of the input, and then the totals.
 pub fn print(survey: Survey, fates: [Fate]) {
@@ -18,7 +18,7 @@ pub fn print(survey: Survey, fates: [Fate]) {
     any duplicates(surveyed, decided) returned dropped {
       identical(surveyed, survey)
         and identical(decided, fates)
-        and io.printed() == listing(survey, dropped) + totals(fates.size, dropped.size)
+        and io.printed() == listing(survey, dropped) + totals(fates.size, dropped)
     }
   }
 
@@ -27,12 +27,12 @@ pub fn print(survey: Survey, fates: [Fate]) {
 
 fn print_lines(survey: Survey, dropped: [Duplicate]) {
   claim if succeeds {
-    io.printed() == listing(survey, dropped) + totals(survey.messages.size, dropped.size)
+    io.printed() == listing(survey, dropped) + totals(survey.messages.size, dropped)
   }
 
   io.with_stdout(add => {
     for duplicate in dropped { add(line(survey, duplicate)) }
-    add(totals(survey.messages.size, dropped.size))
+    add(totals(survey.messages.size, dropped))
   })
 }
 
@@ -49,6 +49,7 @@ fn duplicates(survey: Survey, fates: [Fate]) -> List<Duplicate> {
   claim result.size == fates.size - survivor_count(fates)
 
   // It's listed with its own place, its survivor's, and that survivor's number in the merged file.
+  // It's marked just when its body's fingerprint isn't its survivor's.
   claim every duplicate in result { is_right(survey, fates, duplicate) }
 
   places = places_of(survey)
@@ -67,6 +68,7 @@ fn duplicates(survey: Survey, fates: [Fate]) -> List<Duplicate> {
         place: places[at],
         survivor: places[first],
         output_number: output_numbers[first],
+        is_different: survey.messages[at].fingerprint != survey.messages[first].fingerprint,
       })
     }
 
@@ -82,6 +84,8 @@ spec fn is_right(survey: Survey, fates: [Fate], duplicate: Duplicate) -> Bool {
     and is_place_of(survey, duplicate.place, duplicate.at)
     and is_place_of(survey, duplicate.survivor, first)
     and duplicate.output_number == survivor_count(fates[..=first])
+    and duplicate.is_different
+      == (survey.messages[duplicate.at].fingerprint != survey.messages[first].fingerprint)
 }
 
 spec fn is_place_of(survey: Survey, place: Place, at: Int) -> Bool {
@@ -109,7 +113,8 @@ fn places_of(survey: Survey) -> List<Place> {
 fn line(survey: Survey, duplicate: Duplicate) -> Text {
   survivor = "{describe(survey, duplicate.survivor)} (output #{duplicate.output_number})"
   why = reason(survey.messages[duplicate.at].identity)
-  "{describe(survey, duplicate.place)} merged into {survivor}: {why}\n"
+  warning = if duplicate.is_different { ", different body" } else { "" }
+  "{describe(survey, duplicate.place)} merged into {survivor}: {why}{warning}\n"
 }
 
 fn describe(survey: Survey, place: Place) -> Text {
@@ -123,6 +128,8 @@ fn reason(identity: Identity) -> Text {
   }
 }
 
-fn totals(read_count: Size, dropped_count: Size) -> Text {
-  "{read_count} read, {read_count - dropped_count} written, {dropped_count} dropped\n"
+fn totals(read_count: Size, dropped: [Duplicate]) -> Text {
+  different = dropped.count(duplicate => duplicate.is_different)
+  warning = if different > 0 { " ({different} with a different body)" } else { "" }
+  "{read_count} read, {read_count - dropped.size} written, {dropped.size} dropped{warning}\n"
 }
