@@ -13,6 +13,9 @@ test "flags are read from the fields of mutt, Dovecot and Thunderbird" {
     == Flags { ..labeled([:seen, :keyword("$Forwarded")]), is_deleted: true }
 }
 
+expect read_flags("Status: ORr\nX-Status: D$$$\n\n")
+  == Flags { ..labeled([:seen, :old]), is_deleted: true }
+
 test "each of Thunderbird's marks is read by itself" {
   (bits, flags) = each(
     ("0000", Flags {}),

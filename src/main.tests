@@ -286,6 +286,21 @@ test "a Message-ID and flags count wherever they are before the first blank line
   })
 }
 
+test "a sender's word isn't read as flags, and is kept under another name" with scenarios {
+  word = each("X-Status: Delivered", "X-Status: FAILED", "Status: Resolved")
+  expect_merged(
+    entry("{word}\nMessage-ID: <1>\n", "one\n"),
+    "",
+    entry("X-Original-{word}\nMessage-ID: <1>\n", "one\n"),
+  )
+}
+
+test "a word is no vote to delete, and only the first copy's is kept" with scenarios {
+  (word, deleted) = (entry("X-Status: Delivered\n", "one\n"), entry("X-Status: D\n", "one\n"))
+  expect_merged(word, deleted, entry("X-Original-X-Status: Delivered\n", "one\n"))
+  expect_merged(deleted, word, entry("", "one\n"))
+}
+
 test "messages whose lines end in CR alone aren't taken for empty ones" with scenarios {
   expect_merged(
     "{separator}Subject: a\rMessage-ID: <1>\r\rone\r\n\n",
