@@ -48,6 +48,29 @@ test "each letter stands for its own flag, when it's read and when it's written"
   expect with_flags("\n", flags) == "{field}\n\n".bytes
 }
 
+test "each status field either gives its flags or is kept as a word" {
+  (name, letter, own_flags) = each(
+    ("Status", "R", labeled([:seen])),
+    ("sTATUS ", "O", labeled([:old])),
+    ("X-Status", "D", Flags { is_deleted: true }),
+    ("x-status\t", "F", labeled([:flagged])),
+  )
+  (capitals, lowercase) = (each(0..=5), each(0..=2))
+  filler = each("", " ", "$1", "é", "\n ")
+  field = "{name}:{"{filler}{letter}".repeat(capitals)}{"{filler}d".repeat(lowercase)}\n"
+  is_word = capitals + lowercase >= 5 or lowercase == 2
+
+  // Neither the flags nor the word beside it change how it's judged.
+  message = "X-Status: T\nA: b\n{field}Status: no\n\n"
+  var flags = if is_word or capitals == 0 { Flags {} } else { own_flags }
+  flags.labels.add(:draft)
+  expect read_flags(message) == flags
+
+  kept = if is_word { "X-Original-{field}" } else { "" }
+  expect with_flags(message, Flags {}) == "A: b\n{kept}X-Original-Status: no\n\n".bytes
+  expect read_flags(with_flags(message, flags)) == flags
+}
+
 test "what belonged to the old file is removed, with its folded lines" {
   name = each(
     "Status",
