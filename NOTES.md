@@ -7,9 +7,8 @@
   each such copy "same body".
 - **Should a damaged first copy win?** SPEC.md says that the first copy's body survives, so it does,
   even if it was cut short and a later copy with its Message-ID is whole.
-- **Should flags be believed whoever wrote them?** They are, letter by letter and from every field. So
-  a sender's "X-Status: Delivered" means deleted, and so does an old "X-Status: D" beside an
-  X-Mozilla-Status that says otherwise. Words could be ignored, and Thunderbird's field could win.
+- **Should flags be believed whoever wrote them?** They are, from every field. So an old "X-Status: D"
+  means deleted beside an X-Mozilla-Status that says otherwise. Thunderbird's field could win.
 - **Are there mailboxes that neither quote "From " lines nor give lengths?** They're taken not to be.
   In one, a line like "From 10:30 on 3 May 2024 we're shut" cuts its message in two, and its own words
   are lost.
@@ -28,6 +27,7 @@
 6. A survivor's body is the bytes of its first copy.
 7. My mailboxes are never changed, and I never get half of a merged file.
 8. A dropped copy is marked "different body" exactly when its body differs from its survivor's.
+9. A word never makes a message deleted.
 
 ## Other rules
 - A fingerprint takes CR LF, LF and a lone CR for line endings, and tabs for spaces. It ignores blank
@@ -47,14 +47,15 @@
   Thunderbird's forwarded mark becomes the keyword `$Forwarded`.
 - A survivor has its first copy's header, without what belonged to the old file: X-UID, X-IMAPbase,
   Content-Length, X-Mozilla-Status, X-Mozilla-Status2 and X-Mozilla-Keys.
+- A word's letters are counted on its field's folded lines too, but not on a stray line after those.
 - Keywords keep their case. One that has an ASCII control character or isn't UTF-8 is
   percent-encoded.
 - A malformed header is repaired so that its body stays the same. It gets its blank line, and a line
   that isn't a field is indented, or is named X-Stray-Line if there's no field for it to continue. A
   byte-order mark at its start is removed. If a message's lines end in CR alone, its header's get LF.
 - A line that isn't a field may be the start of a body that has no blank line before it. But the
-  header goes on to the first blank line if it would otherwise miss its Message-ID, From, Subject or
-  flags.
+  header goes on to the first blank line if it would otherwise miss its Message-ID, From, Subject,
+  X-Status or flags.
 - Inputs are read as mboxrd, and the output is written that way. A Content-Length that ends exactly
   at a separator is believed, and that body is taken as unquoted. A body's bytes are those that an
   mboxrd reader gets back, except that a last line without a line ending gets one.

@@ -28,6 +28,11 @@ Name your most trusted file first. An existing output is only replaced with `--f
 it's an input. Name each file by itself, and don't join them with `cat`, which can hide one message
 inside another.
 
+A Status or X-Status field holds a sender's word, and no flags, if its value has more than four ASCII
+letters, or more than one in lower case. A survivor keeps its first copy's words where they were, as
+in `X-Original-X-Status: Delivered`. But a short word in capitals is still read as flags, so
+`X-Status: DONE` marks a message as deleted.
+
 Memory holds one message at a time, and a few hundred bytes for each of the others. But a
 Content-Length that's far too large makes it hold twice that much of the file. NOTES.md has the finer
 rules.
@@ -79,7 +84,8 @@ it's none of the inputs. A merge that failed never exits with 0.
 ## What's only tested
 Besides the parts that are named above:
 - That a fingerprint, which is a SHA-256, ignores what it should and nothing else.
-- That a survivor keeps the rest of its header, and that a malformed one is repaired.
+- That a word gives no flags.
+- That a survivor keeps its words and the rest of its header, and that a malformed one is repaired.
 - The whole file and report, against a plain model on up to six generated mailboxes, and that
   generated bodies come back from the file unchanged.
 - That a kill, a power loss or a failing disk leaves the old output or the whole new one.

@@ -11,6 +11,8 @@ const byte_order_mark = "\u{feff}"
 
 const stray_name = "X-Stray-Line: "
 
+const original_prefix = "X-Original-"
+
 const printable = ascii_set_where(byte => byte is '!'..='~')
 
 // Returns none for deleted, which isn't a label.
@@ -60,7 +62,8 @@ pub fn with_whole_header(take message: List<u8>) -> List<u8> {
   headers = mime.Headers.parse(message)
   if has_blank_line(headers.raw) { return message }
   (found, body_start) = first_paragraph(message) else return message
-  names = Set.of(headers.fields().map(field => field.name.bytes.lower_ascii()))
+  fields = headers.fields().filter(field => not holds_word(field))
+  names = Set.of(fields.map(field => field.name.bytes.lower_ascii()))
   if not found.any(line => is_left_out(line, names)) { return message }
 
   // It does read on if the first and last lines are fields. An empty Status holds no flags.
@@ -92,7 +95,7 @@ pub fn read_flags(message: [u8]) -> Flags {
   headers = mime.Headers.parse(message)
   var labels = Set<Label>(), flag_fields = mbox.Message { bytes: [] }
   for field in headers.fields() {
-    if not is_replaced(field.raw) { continue }
+    if not is_replaced(field.raw) or holds_word(field) { continue }
     (own_lines, _) = cut_at_stray_line(field.raw)
     value = own_lines.cut(':').1 else panic("a field has a colon")
     name = field.name.lower_ascii()
@@ -111,6 +114,16 @@ pub fn read_flags(message: [u8]) -> Flags {
   standard = flag_fields.take_flags().standard
   labels.extend(standard.filter_map(label_of))
   Flags { labels, is_deleted: standard.has(:deleted) }
+}
+
+// Whether this is a Status or X-Status with a sender's word, such as "Delivered", and so no flags.
+fn holds_word(field: mime.Field) -> Bool {
+  if not starts_field(field.raw, "Status") and not starts_field(field.raw, "X-Status") {
+    return false
+  }
+
+  (value, _) = cut_at_stray_line(field.value)
+  value.count(byte => byte.is_letter()) > 4 or value.count(byte => byte is 'a'..='z') > 1
 }
 
 fn is_forwarded(mozilla_status: [u8]) -> Bool {
@@ -203,8 +216,9 @@ fn spaced_keywords(labels: Set<Label>) -> List<u8> {
 }
 
 // Returns the header's lines without their LFs, apart from its blank line and the fields that are
-// replaced. Where a malformed header ends depends on which fields it has, so these are made well
-// formed, or changing its flags could move lines into the body.
+// replaced. A word is kept under a name that no mail program reads flags from. Where a malformed
+// header ends depends on which fields it has, so these are made well formed, or changing its flags
+// could move lines into the body.
 fn kept_lines(headers: mime.Headers) -> List<List<u8>> {
   claim every line in result { is_header_line(line) and not holds_flags(line) }
 
@@ -212,7 +226,11 @@ fn kept_lines(headers: mime.Headers) -> List<List<u8>> {
   before = before_fields(headers, fields)
   var kept = repaired(before.strip_prefix(byte_order_mark) else before, is_open: false)
   for field in fields {
-    kept.append(repaired(field.raw, is_open: closed_id(field) is none))
+    if holds_word(field) {
+      kept.append(repaired(concat([original_prefix, field.raw]), is_open: true))
+    } else {
+      kept.append(repaired(field.raw, is_open: closed_id(field) is none))
+    }
   }
 
   kept

@@ -148,6 +148,11 @@ test "a header is read on to any field that it needs" {
   expect body_of(with_whole_header("To: a\nb\n{field}\nc\n\nbody\n".bytes)) == "body\n".bytes
 }
 
+test "a word doesn't stand in for the flags after a stray line" {
+  message = "Status: Resolved\nb\nStatus: R\nc\n\nbody\n"
+  expect read_flags(with_whole_header(message.bytes)) == labeled([:seen])
+}
+
 test "a CR in an ordinary header isn't taken for a line ending" {
   message = each("Subject: a\rb\n\n", "Subject: a\r\rb\n\nbody\n", "A: b\r\r\nC: d\r\r\n")
   expect with_header_in_lines(message.bytes) == message.bytes
