@@ -301,6 +301,18 @@ test "a word is no vote to delete, and only the first copy's is kept" with scena
   expect_merged(deleted, word, entry("", "one\n"))
 }
 
+test "a stale X-Status doesn't delete what Thunderbird says isn't deleted" with scenarios {
+  expect_merged(
+    entry("Message-ID: <1@x>\nX-Status: Delivered\n", "one\n")
+      + entry("Message-ID: <2@x>\nX-Mozilla-Status: 0001\nX-Status: FD\n", "two\n")
+      + entry("Message-ID: <3@x>\nStatus: ORr\nX-Status: D$$$\n", "three\n"),
+    entry("Message-ID: <1@x>\nX-Status: D\n", "one\n"),
+    entry("Message-ID: <1@x>\nX-Original-X-Status: Delivered\n", "one\n")
+      + entry("Message-ID: <2@x>\nStatus: R\nX-Status: F\n", "two\n")
+      + entry("Message-ID: <3@x>\nStatus: RO\nX-Status: D\n", "three\n"),
+  )
+}
+
 test "messages whose lines end in CR alone aren't taken for empty ones" with scenarios {
   expect_merged(
     "{separator}Subject: a\rMessage-ID: <1>\r\rone\r\n\n",
