@@ -29,6 +29,34 @@ test "each of Thunderbird's marks is read by itself" {
   expect read_flags("X-Mozilla-Status: {bits}\n\n") == flags
 }
 
+// `thunderbird_says` is whether the message is deleted, if this is a readable X-Mozilla-Status.
+table Mark   | field: Str                     | thunderbird_says: Bool? {
+  stale      | "X-Status: FD"                 | none
+  old        | "Status: O"                    | none
+  word       | "X-Status: Delivered"          | none
+  unread     | "X-Mozilla-Status: 0000"       | false
+  forwarded  | "x-mozilla-status :\n 1001\r"  | false
+  all_others | "X-Mozilla-Status: FFF7"       | false
+  stray      | "X-Mozilla-Status: 1\nb\nA: c" | false
+  deleted    | "X-Mozilla-Status: 0008"       | true
+  all_marks  | "X-Mozilla-Status: ffff"       | true
+  empty      | "X-Mozilla-Status:"            | none
+  garbled    | "X-Mozilla-Status: 000x"       | none
+  too_large  | "X-Mozilla-Status: 10008"      | none
+  imap       | "X-Mozilla-Status2: 00200000"  | none
+}
+
+test "Thunderbird decides whether a copy is deleted, and every field adds its other flags" {
+  marks = [each(Mark.all), each(Mark.all), each(Mark.all)]
+  flags = read_flags(marks.map(mark => "{mark.field}\n").join("") + "\n")
+  said = marks.filter_map(mark => mark.thunderbird_says)
+  expect flags.is_deleted == if said.is_empty() { marks.has(:stale) } else { not said.has(false) }
+
+  var labels = Set<Label>()
+  for mark in marks { labels.add_all(read_flags("{mark.field}\n\n").labels) }
+  expect flags.labels == labels
+}
+
 test "a stray line doesn't hide Thunderbird's marks" {
   expect read_flags("X-Mozilla-Status: 1001\nDear Ann\nA: b\n\n")
     == labeled([:seen, :keyword("$Forwarded")])
