@@ -7,8 +7,6 @@
   each such copy "same body".
 - **Should a damaged first copy win?** SPEC.md says that the first copy's body survives, so it does,
   even if it was cut short and a later copy with its Message-ID is whole.
-- **Should flags be believed whoever wrote them?** They are, from every field. So an old "X-Status: D"
-  means deleted beside an X-Mozilla-Status that says otherwise. Thunderbird's field could win.
 - **Are there mailboxes that neither quote "From " lines nor give lengths?** They're taken not to be.
   In one, a line like "From 10:30 on 3 May 2024 we're shut" cuts its message in two, and its own words
   are lost.
@@ -27,7 +25,7 @@
 6. A survivor's body is the bytes of its first copy.
 7. My mailboxes are never changed, and I never get half of a merged file.
 8. A dropped copy is marked "different body" exactly when its body differs from its survivor's.
-9. A word never makes a message deleted.
+9. Neither a word nor a mark that Thunderbird contradicts makes a message deleted.
 
 ## Other rules
 - A fingerprint takes CR LF, LF and a lone CR for line endings, and tabs for spaces. It ignores blank
@@ -47,6 +45,8 @@
   Thunderbird's forwarded mark becomes the keyword `$Forwarded`.
 - A survivor has its first copy's header, without what belonged to the old file: X-UID, X-IMAPbase,
   Content-Length, X-Mozilla-Status, X-Mozilla-Status2 and X-Mozilla-Keys.
+- An X-Mozilla-Status is readable if it's a hexadecimal number up to FFFF. A copy with several
+  readable ones is deleted only if they all say so.
 - A word's letters are counted on its field's folded lines too, but not on a stray line after those.
 - Keywords keep their case. One that has an ASCII control character or isn't UTF-8 is
   percent-encoded.

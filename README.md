@@ -33,6 +33,9 @@ letters, or more than one in lower case. A survivor keeps its first copy's words
 in `X-Original-X-Status: Delivered`. But a short word in capitals is still read as flags, so
 `X-Status: DONE` marks a message as deleted.
 
+A copy with a readable X-Mozilla-Status, which is Thunderbird's, is deleted only if that field says
+so. Its other flags come from all its fields.
+
 Memory holds one message at a time, and a few hundred bytes for each of the others. But a
 Content-Length that's far too large makes it hold twice that much of the file. NOTES.md has the finer
 rules.
@@ -84,7 +87,7 @@ it's none of the inputs. A merge that failed never exits with 0.
 ## What's only tested
 Besides the parts that are named above:
 - That a fingerprint, which is a SHA-256, ignores what it should and nothing else.
-- That a word gives no flags.
+- That a word gives no flags, and that Thunderbird decides whether its copy is deleted.
 - That a survivor keeps its words and the rest of its header, and that a malformed one is repaired.
 - The whole file and report, against a plain model on up to six generated mailboxes, and that
   generated bodies come back from the file unchanged.

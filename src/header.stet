@@ -4,7 +4,8 @@ import extra/mime
 import ./flags { Flags, Keyword, Label }
 import ./plain_reader { holds_flags, is_field, is_header_line, is_keyword_in, shows }
 
-// The bit of X-Mozilla-Status with which Thunderbird marks a message as forwarded.
+// The bits of X-Mozilla-Status with which Thunderbird marks a message as deleted or forwarded.
+const mozilla_deleted = 0x0008
 const mozilla_forwarded = 0x1000
 
 const byte_order_mark = "\u{feff}"
@@ -93,7 +94,7 @@ fn is_left_out(line: [u8], lowercase_names: Set<List<u8>>) -> Bool {
 
 pub fn read_flags(message: [u8]) -> Flags {
   headers = mime.Headers.parse(message)
-  var labels = Set<Label>(), flag_fields = mbox.Message { bytes: [] }
+  var labels = Set<Label>(), flag_fields = mbox.Message { bytes: [] }, may_be_deleted = true
   for field in headers.fields() {
     if not is_replaced(field.raw) or holds_word(field) { continue }
     (own_lines, _) = cut_at_stray_line(field.raw)
@@ -107,13 +108,17 @@ pub fn read_flags(message: [u8]) -> Flags {
       continue
     }
 
-    if name == "x-mozilla-status" and is_forwarded(value) { labels.add(:keyword("$Forwarded")) }
+    if name == "x-mozilla-status" {
+      if is_forwarded(value) { labels.add(:keyword("$Forwarded")) }
+      if denies_deleted(value) { may_be_deleted = false }
+    }
+
     flag_fields.bytes.extend(own_lines)
   }
 
   standard = flag_fields.take_flags().standard
   labels.extend(standard.filter_map(label_of))
-  Flags { labels, is_deleted: standard.has(:deleted) }
+  Flags { labels, is_deleted: may_be_deleted and standard.has(:deleted) }
 }
 
 // Whether this is a Status or X-Status with a sender's word, such as "Delivered", and so no flags.
@@ -128,6 +133,13 @@ fn holds_word(field: mime.Field) -> Bool {
 
 fn is_forwarded(mozilla_status: [u8]) -> Bool {
   mozilla_status.trim().parse_digits(16) is some(bits) and (bits & mozilla_forwarded) != 0
+}
+
+// `take_flags` reads nothing from a value that doesn't fit in 16 bits, so that can't deny it
+// either.
+fn denies_deleted(mozilla_status: [u8]) -> Bool {
+  bits = mozilla_status.trim().parse_digits(16) else return false
+  bits <= 0xffff and (bits & mozilla_deleted) == 0
 }
 
 fn writable_keyword(word: [u8]) -> Keyword {
