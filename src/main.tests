@@ -135,6 +135,43 @@ test "a message after a bare separator isn't dropped with the one before it" wit
   expect_merged(one, "{one}From root\n{two}", "{one}From root Thu Jan  1 00:00:00 1970\n{two}")
 }
 
+test "a sentence with a time and a year doesn't cut its message in two" with scenarios {
+  unquoted = entry(
+    "Message-ID: <1@x>\n",
+    "Dear all,\n\nFrom 10:30 on 3 May 2024 we are shut.\nRegards\n",
+  ) + entry("Message-ID: <2@x>\n", "Dear Bo,\n\nFrom 11:30 on 4 May 2024 we are open.\nRegards\n")
+  with_quotes = unquoted.replace("\nFrom 1", "\n>From 1")
+  with_mailboxes(unquoted, with_quotes, () => {
+    expect run_command("-o out a") == CommandResult { stdout: "2 read, 2 written, 0 dropped\n" }
+    expect read_file("out") == with_quotes
+    expect run_command("-o again out b") == CommandResult {
+      stdout: "b #1 merged into out #1 (output #1): same Message-ID <1@x>\n"
+        + "b #2 merged into out #2 (output #2): same Message-ID <2@x>\n"
+        + "4 read, 2 written, 2 dropped\n",
+    }
+  })
+}
+
+test "a weekday or a header keeps a From line from being a sentence" with scenarios {
+  expect_report(
+    entry("Message-ID: <1@x>\n", "Times:\n\nFrom - to -\n")
+      + entry("", "no header\n")
+      + "From a@x 3 May 2024 10:30:00\nMessage-ID: <2@x>\n\ntwo\n\n"
+      + "From root\nMessage-ID: <3@x>\n\nthree\n\n",
+    "",
+    "4 read, 4 written, 0 dropped\n",
+  )
+}
+
+test "a sentence straight after a separator is compared as body" with scenarios {
+  (shut, open) = ("From 10:30 on 3 May 2024 we are shut.\nRegards\n", "From now on\nRegards\n")
+  expect_merged(
+    "{separator}{shut}\n{separator}{open}\n",
+    "{separator}>{shut}\n",
+    entry("", ">{shut}") + entry("", ">{open}"),
+  )
+}
+
 // `stamp` is what follows "From " in its separator.
 data Stored { stamp: Text, pieces: List<Piece>, has_length: Bool, is_crlf: Bool }
 
