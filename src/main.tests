@@ -172,6 +172,92 @@ test "a sentence straight after a separator is compared as body" with scenarios 
   )
 }
 
+table Following | text: Str         | is_field: Bool | ends_paragraph: Bool {
+  nothing       | ""                | false          | false
+  blank         | "\n"              | false          | true
+  blank_crlf    | "\r\n"            | false          | true
+  from          | "From here: on\n" | false          | true
+  quoted        | ">From here on\n" | false          | false
+  words         | "Dear Ann: hi\n"  | false          | false
+  indented      | " Note: b\n"      | false          | false
+  field         | "Note: b\n"       | true           | false
+  spaced        | "Note :\r\n"      | true           | false
+  marked        | "\u{feff}A: b\n"  | true           | false
+}
+
+test "a line that looks like a separator is body just when it's a sentence" with scenarios {
+  (line, has_plain_words) = each(
+    ("From 10:30 on 3 May 2024 we are shut.", true),
+    ("From 10:30 on Monday 3 May 2024", true),
+    ("From 10:30 on mon Fri, 3 May 2024\r", true),
+    ("From -\tto", true),
+    ("From - Sun\r", false),
+    ("From - \r", false),
+    ("From bob@example.com", false),
+  )
+  following = [each(Following.all), each(Following.all)]
+  decisive = following.first_where(it => it.is_field or it.ends_paragraph)
+  count = if has_plain_words and decisive?.is_field != true { 1 } else { 2 }
+  with_mailboxes("{separator}\nx\n\n{line}\n{following.map(it => it.text).join("")}", "", () => {
+    expect run_command("-o out a").stdout == "{count} read, {count} written, 0 dropped\n"
+  })
+}
+
+test "any weekday makes a separator, and a file's first From line needs none" with scenarios {
+  day = each("Mon", "Tue", "Wed", "Thu", "Fri", "Sat", "Sun")
+  expect_report(
+    "{each("", "\n\r\n")}From a@x 3 May 2024 10:30:00\n\nx\n\nFrom - {day}\n\ny\n",
+    "",
+    "2 read, 2 written, 0 dropped\n",
+  )
+}
+
+table Prose | text: Str {
+  dated     | "From 10:30 on 3 May 2024 we are shut.\n"
+  dashed    | "From - to -\n"
+  plain     | "From here on\n"
+  lowercase | "from - to -\n"
+  words     | "Regards\n"
+  blank     | "\n"
+  note      | "\nSubject: b\n"
+}
+
+table Stamp | text: Str {
+  usual     | "ann@example.com Thu Jan  1 00:00:01 2015"
+  no_day    | "ann@example.com 3 May 2024 10:30:00"
+  bare      | "root"
+}
+
+// A wrong length ends just before the letter's last sentence.
+type Length = absent | right | wrong
+
+data Letter { stamp: Stamp, lines: List<Prose>, length: Length, is_crlf: Bool }
+
+test "each unquoted sentence comes out whole, in its own message" (letters: List<Letter>)
+    with scenarios {
+  var file = entry("", "first\n"), expected = ["\nfirst\n"].map(text => "{text}")
+  for at, letter in letters {
+    ending = if letter.is_crlf { "\r\n" } else { "\n" }
+    start = letter.lines.map(it => it.text).join("").replace("\n", ending)
+    body = "{start}From 9:00 in 2025{ending}"
+    length = match letter.length {
+      :absent => ""
+      :right => "Content-Length: {body.size}{ending}"
+      :wrong => "Content-Length: {start.size}{ending}"
+    }
+
+    id = "Message-ID: <{at}>{ending}"
+    file += "From {letter.stamp.text}{ending}{id}{length}{ending}{body}{ending}"
+    expected.push("{id}{ending}{body}")
+  }
+
+  with_mailboxes(file, "", () => {
+    expect run_command("-o out a").exit_code == 0
+    written = mbox.parse(read_file_bytes("out") else panic("it was saved"))
+    expect written.map(message => message.bytes.utf8_lossy()) == expected
+  })
+}
+
 // `stamp` is what follows "From " in its separator.
 data Stored { stamp: Text, pieces: List<Piece>, has_length: Bool, is_crlf: Bool }
 
