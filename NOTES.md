@@ -1,18 +1,7 @@
 # Notes
 
 ## Open questions
-- **Should two messages without a Message-ID be the same when only their bodies match?** SPEC.md
-  says so, and the program follows it. So a nightly "backup OK", or notes that have a subject and an
-  empty body, collapse into one although their dates, senders and subjects differ. The report marks
-  each such copy "same body".
-- **Should a damaged first copy win?** SPEC.md says that the first copy's body survives, so it does,
-  even if it was cut short and a later copy with its Message-ID is whole.
-- **Are there mailboxes that neither quote "From " lines nor give lengths?** They're taken not to be.
-  In one, a line like "From 10:30 on 3 May 2024 we're shut" cuts its message in two, and its own words
-  are lost.
-- **Are Gmail's labels keywords, and Evolution's marks flags?** They're taken not to be.
-  X-Gmail-Labels and X-Evolution are ordinary fields, so a survivor has its first copy's, and those of
-  later copies aren't added. Thunderbird's "deleted on the IMAP server" mark is just removed.
+None.
 
 ## Rules that must always hold
 1. No message goes missing: each one is written, or is listed as a duplicate of exactly one written
@@ -26,8 +15,11 @@
 7. My mailboxes are never changed, and I never get half of a merged file.
 8. A dropped copy is marked "different body" exactly when its body differs from its survivor's.
 9. Neither a word nor a mark that Thunderbird contradicts makes a message deleted.
+10. A sentence that starts with "From ", as README.md defines one, stays whole in its own message.
 
 ## Other rules
+- Messages with no Message-ID collapse by body alone, even if it's empty. The first copy survives
+  even if it was cut short and a later one is whole.
 - A fingerprint takes CR LF, LF and a lone CR for line endings, and tabs for spaces. It ignores blank
   lines at the end of a body or a part, since mailboxes disagree about those.
 - Each part of a multipart is decoded by itself. Its boundaries, and its parts' headers apart from
@@ -45,6 +37,8 @@
   Thunderbird's forwarded mark becomes the keyword `$Forwarded`.
 - A survivor has its first copy's header, without what belonged to the old file: X-UID, X-IMAPbase,
   Content-Length, X-Mozilla-Status, X-Mozilla-Status2 and X-Mozilla-Keys.
+- X-Gmail-Labels and X-Evolution are ordinary fields, so a survivor has just its first copy's.
+  Thunderbird's "deleted on the IMAP server" mark is removed.
 - An X-Mozilla-Status is readable if it's a hexadecimal number up to FFFF. A copy with several
   readable ones is deleted only if they all say so.
 - A word's letters are counted on its field's folded lines too, but not on a stray line after those.
@@ -59,10 +53,14 @@
 - Inputs are read as mboxrd, and the output is written that way. A Content-Length that ends exactly
   at a separator is believed, and that body is taken as unquoted. A body's bytes are those that an
   mboxrd reader gets back, except that a last line without a line ending gets one.
-- A "From " line starts a message if the rest of it has a time and a year, is just an address, starts
-  with a lone dash or is empty. Any other, such as "From root", does so only between a blank line and
-  a header that has a Message-ID, From or Subject, and can't start a file. Just before or after such
-  a line, a Content-Length doesn't keep a separator of the usual kind inside a body.
+- A "From " line that isn't a sentence starts a message if the rest of it has a time and a year, is
+  just an address, starts with a lone dash or is empty. Any other, such as "From root", does so only
+  between a blank line and a header that has a Message-ID, From or Subject, and can't start a file.
+  Just before or after such a line, a Content-Length doesn't keep a separator of the usual kind inside
+  a body.
+- A file's first line is never a sentence, and blank lines before it don't count. A Content-Length
+  that ends at a sentence isn't believed. If a message has no fields and starts with a sentence,
+  quoted or not, that starts its body.
 - A survivor's separator has its first copy's sender, with _ for a space, and its date in UTC. If that
   date can't be read, as when it has a zone's name or no seconds, the Date field's is used, or else
   the start of 1970.

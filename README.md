@@ -36,6 +36,16 @@ in `X-Original-X-Status: Delivered`. But a short word in capitals is still read 
 A copy with a readable X-Mozilla-Status, which is Thunderbird's, is deleted only if that field says
 so. Its other flags come from all its fields.
 
+Some mailboxes neither quote a body's "From " lines nor give its length. So after a file's first line,
+a "From " line is taken for a sentence, and stays in its message, if all of these are true:
+- It has two or more words after "From".
+- None of them is `Mon`, `Tue`, `Wed`, `Thu`, `Fri`, `Sat` or `Sun`.
+- No line after it starts a header field, up to the next blank line, "From " line or end of the file.
+
+In such a mailbox, any other line that looks like a separator still cuts its message in two, and most
+of that line is lost. `From Fri 3 May 2024 at 10:30 we are shut.` does, and so does a line with a time
+and a year that's followed by `Note: ...` or a URL.
+
 Memory holds one message at a time, and a few hundred bytes for each of the others. But a
 Content-Length that's far too large makes it hold twice that much of the file. NOTES.md has the finer
 rules.
@@ -52,8 +62,8 @@ rules.
 These hold for every merge that succeeds. That a merge does succeed is only tested.
 
 **Reading.** Every file that's named is read, in order, until extra/mbox finds no more messages in it.
-Each message that's found is given a fate. Finding where a message starts and ends, and undoing its
-quoting, are only tested.
+Each message that's found is given a fate. Finding where a message starts and ends, keeping its
+sentences whole and undoing its quoting are only tested.
 
 **Deciding.** Given each message's Message-ID or fingerprint, and its flags, whose reading is only
 tested:

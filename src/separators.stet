@@ -3,19 +3,30 @@
 import extra/mbox
 import extra/mime
 import ./header
+import ./sentences
 
 pub type Messages = List<mbox.Message> where it.size > 0
 
-// Returns the messages in `stored`, which is the part of a file that extra/mbox read as `found`.
+// Returns the messages in `stored`, which is the part of a file that extra/mbox read as `found`,
+// with its sentences hidden. They're hidden from this search too, and then put back.
 pub fn split(stored: [u8], take found: mbox.Message) -> Messages {
-  var rest = stored.trim_start()
-  if next_separator(rest) is none { return [found] }
+  original = stored.trim_start()
+  if not original.contains("\nFrom ") { return [found] }
 
-  var messages = List<mbox.Message>()
-  while not rest.is_empty() {
-    size = next_separator(rest) else rest.size
-    messages.push(parse_entry(rest[..size]))
-    rest = rest[size..]
+  var hidden = copy original
+  sentences.hide(edit hidden)
+  if next_separator(hidden) is none {
+    sentences.put_back(edit found.bytes, original)
+    return [found]
+  }
+
+  var messages = List<mbox.Message>(), at = 0
+  while at < hidden.size {
+    end = if next_separator(hidden[at..]) is some(size) { at + size } else { hidden.size }
+    var message = parse_entry(hidden[at..end])
+    sentences.put_back(edit message.bytes, original[at..end])
+    messages.push(message)
+    at = end
   }
 
   messages[0].sender = found.sender
@@ -34,8 +45,6 @@ fn parse_entry(entry: [u8]) -> mbox.Message {
 // Returns where a second message starts in `stored`. That's at a "From " line that has a blank line
 // before it and a header after it.
 fn next_separator(stored: [u8]) -> Size? {
-  if not stored.contains("\nFrom ") { return none }
-
   var at = end_by_length(stored) else 0
   while stored[at..].find_bytes("From ") is some(offset) {
     at += offset

@@ -4,6 +4,7 @@ import sha256 { Sha256 }
 import system
 import extra/mbox
 import ./header
+import ./sentences { Hider }
 import ./separators
 
 pub data Input { name: Text, path: Path }
@@ -13,6 +14,7 @@ pub data BadInput { name: Text, reason: Text }
 pub type Source {
   pub readonly input: Input,
   file: io.Reader,
+  hider: Hider,
   reader: mbox.Reader,
   hash: Sha256,
   stored: List<u8> = [],  // what's been read of the file, from the offset `stored_from` on
@@ -33,7 +35,7 @@ pub fn open(input: Input) -> Source {
   file = io.reader(input.path) catch e { fail unreadable(input, e) }
   var reader = mbox.Reader.new()
   reader.max_message_bytes = system.no_limit
-  Source { input, file, reader, hash: Sha256.new() }
+  Source { input, file, hider: Hider.new(), reader, hash: Sha256.new() }
 }
 
 // Returns none at the end of the file.
@@ -66,11 +68,14 @@ pub fn Source.next(edit self) -> mbox.Message? {
 
 fn mended(take message: mbox.Message) -> mbox.Message {
   claim result.sender == message.sender and result.received_at == message.received_at
-  claim result.bytes == header.with_whole_header(header.with_header_in_lines(message.bytes))
+  claim result.bytes
+    == sentences.kept_in_body(header.with_whole_header(header.with_header_in_lines(message.bytes)))
 
   mbox.Message {
     ..message,
-    bytes: header.with_whole_header(header.with_header_in_lines(message.bytes)),
+    bytes: sentences.kept_in_body(
+      header.with_whole_header(header.with_header_in_lines(message.bytes))
+    ),
   }
 }
 
@@ -95,12 +100,17 @@ fn Source.find_next(edit self) -> mbox.Message? {
 
   start = @reader.offset()
   @reader.next(() => {
-    // So is all that's read from the file.
+    // So is all that's read from the file, by way of the hider.
     claim if succeeds {
-      io.Reader.next.calls.size == 1 and last io.Reader.next returned got and got == result
+      io.Reader.next.calls.size == 1
+        and Hider.pass.calls.size == 1
+        and last io.Reader.next returned got
+        and last Hider.pass(_, given) returned passed
+        and given == got
+        and passed == result
     }
 
-    chunk = try @file.next()
+    chunk = @file.next() else return @hider.pass(none)
     @hash.add(chunk)
 
     // The reader may be far ahead, so the bytes still needed aren't moved for every chunk.
@@ -110,7 +120,7 @@ fn Source.find_next(edit self) -> mbox.Message? {
     }
 
     @stored.extend(chunk)
-    chunk
+    @hider.pass(chunk)
   }) catch e {
     fail match e {
       io.Error { reason: :busy, .. } => changed(@input)  // It got shorter while it was open.

@@ -62,3 +62,19 @@ awk 'BEGIN {
 }' > fields.mbox
 "$PROGRAM" -o repaired.mbox fields.mbox fields.mbox > report
 [ "$(tail -n 1 report)" = '2 read, 1 written, 1 dropped' ]
+
+# Sentences stay in their messages wherever the file's chunks end, even before a long paragraph.
+letters() {
+  awk -v quote="$1" 'BEGIN {
+    for (n = 0; n < 20000; n++) {
+      print "From ann@example.com Thu Jan  1 00:00:01 2015\nMessage-ID: <" n ">\n"
+      print quote "From 10:30 on 3 May 2024 we are shut."
+      for (line = 0; line < (n == 0 ? 3000000 : n % 7); line++) print "Regards"
+      print ""
+    }
+  }'
+}
+
+letters '' > sentences.mbox
+"$PROGRAM" -o whole.mbox sentences.mbox > report
+letters '>' | cmp - whole.mbox
