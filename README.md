@@ -44,11 +44,11 @@ a "From " line is taken for a sentence, and stays in its message, if all of thes
 
 In such a mailbox, any other line that looks like a separator still cuts its message in two, and most
 of that line is lost. `From Fri 3 May 2024 at 10:30 we are shut.` does, and so does a line with a time
-and a year that's followed by `Note: ...` or a URL.
+and a year if a later line of its paragraph starts with `Note:` or `https:`.
 
 Memory holds one message at a time, and a few hundred bytes for each of the others. But a
-Content-Length that's far too large makes it hold twice that much of the file. NOTES.md has the finer
-rules.
+Content-Length that's far too large makes it hold twice that much of the file, and a run of messages
+with separators such as "From root" is held all at once. NOTES.md has the finer rules.
 
 | Exit code | Meaning |
 |-|-|
