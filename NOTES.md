@@ -1,7 +1,11 @@
 # Notes
 
 ## Open questions
-None.
+- Is a label "wholly in double quotes" if there are spaces outside them, as in `Inbox, "Smith, J"`?
+  It's taken to be, since folding the field after a comma leaves a space there.
+- What should a damaged encoded word give? It's decoded as far as it can be, with U+FFFD for a byte
+  that its charset doesn't have. Labels are compared after that, so two that differ only in such
+  bytes are one label.
 
 ## Rules that must always hold
 1. No message goes missing: each one is written, or is listed as a duplicate of exactly one written
@@ -16,6 +20,11 @@ None.
 8. A dropped copy is marked "different body" exactly when its body differs from its survivor's.
 9. Neither a word nor a mark that Thunderbird contradicts makes a message deleted.
 10. A sentence that starts with "From ", as README.md defines one, stays whole in its own message.
+11. With `--gmail`, each label of each copy, apart from Opened, Unread, Starred, Draft, Drafts and
+    Trash, is a keyword on its survivor, and two different labels never become one keyword.
+12. Trash deletes a message only if all its copies are deleted.
+13. The report's counts are those of the merged file.
+14. Gmail's labels never affect which messages collapse.
 
 ## Other rules
 - Messages with no Message-ID collapse by body alone, even if it's empty. The first copy survives
@@ -37,8 +46,19 @@ None.
   Thunderbird's forwarded mark becomes the keyword `$Forwarded`.
 - A survivor has its first copy's header, without what belonged to the old file: X-UID, X-IMAPbase,
   Content-Length, X-Mozilla-Status, X-Mozilla-Status2 and X-Mozilla-Keys.
-- X-Gmail-Labels and X-Evolution are ordinary fields, so a survivor has just its first copy's.
-  Thunderbird's "deleted on the IMAP server" mark is removed.
+- X-GM-THRID and X-Evolution are ordinary fields, so a survivor has just its first copy's. So is
+  X-Gmail-Labels without `--gmail`. Thunderbird's "deleted on the IMAP server" mark is removed.
+- With `--gmail`, each X-Gmail-Labels field in a copy's own header, with its name in any case, is
+  unfolded, decoded and then split at commas. A label that's wholly in double quotes may hold commas,
+  and `""` in it is one quote. Any other quote is an ordinary character. Labels are then trimmed of
+  spaces, and empty ones are ignored. Of several fields, the first gives flags and all give keywords.
+- A tab in that field is part of its label, even after a fold, unless it's at either end of the
+  field. A stray line after the field is no part of it.
+- A label that isn't UTF-8, outside any encoded word, has each byte beyond ASCII percent-encoded.
+- The report shows U+FFFD for a character that a terminal would act on, such as a direction mark, in
+  a keyword as in a Message-ID. The merged file has the keyword itself.
+- The warning about labels that weren't merged follows the report, so it's only given with exit code
+  0. It counts dropped copies too, and those whose field is empty.
 - An X-Mozilla-Status is readable if it's a hexadecimal number up to FFFF. A copy with several
   readable ones is deleted only if they all say so.
 - A word's letters are counted on its field's folded lines too, but not on a stray line after those.
@@ -49,7 +69,7 @@ None.
   byte-order mark at its start is removed. If a message's lines end in CR alone, its header's get LF.
 - A line that isn't a field may be the start of a body that has no blank line before it. But the
   header goes on to the first blank line if it would otherwise miss its Message-ID, From, Subject,
-  X-Status or flags.
+  X-Status or flags. It doesn't go on for X-Gmail-Labels, since that would change the body.
 - Inputs are read as mboxrd, and the output is written that way. A Content-Length that ends exactly
   at a separator is believed, and that body is taken as unquoted. A body's bytes are those that an
   mboxrd reader gets back, except that a last line without a line ending gets one.
