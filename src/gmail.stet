@@ -1,10 +1,58 @@
-// Reads the labels that a Gmail Takeout keeps in X-Gmail-Labels.
+// Reads the labels that a Gmail Takeout keeps in X-Gmail-Labels, and turns them into flags.
 import extra/mime
+import ./flags { Flags, Keyword, Label }
+
+// A label is bytes, since a field needn't be UTF-8.
+pub type Name = List<u8> where it.size > 0
+
+// Returns the flags and keywords of a copy whose label fields have these labels.
+pub fn flags_of(fields: [List<Name>]) -> Flags {
+  require fields.size > 0
+
+  first = fields[0]
+  var labels = Set<Label>()
+  if not has(first, "Unread") { labels.add(:seen) }
+  if has(first, "Starred") { labels.add(:flagged) }
+  if has(first, "Draft") or has(first, "Drafts") { labels.add(:draft) }
+  for names in fields {
+    for name in names {
+      if not is_state(name) { labels.add(:keyword(keyword_of(name))) }
+    }
+  }
+
+  Flags { labels, is_deleted: has(first, "Trash") }
+}
+
+fn has(names: [Name], wanted: Str) -> Bool { names.any(name => name == wanted.bytes) }
+
+fn is_state(name: [u8]) -> Bool {
+  name is "Opened" | "Unread" | "Starred" | "Draft" | "Drafts" | "Trash"
+}
+
+fn keyword_of(name: Name) -> Keyword {
+  is_text = name.utf8() is not none
+  var word = List<u8>()
+  for byte in name {
+    if byte == ' ' {
+      word.push('_')
+    } else if byte is '_' | '%' | ',' | 0..=0x1f | 0x7f or (byte > 0x7f and not is_text) {
+      word.extend(['%', hex_digit(byte / 16), hex_digit(byte % 16)])
+    } else {
+      word.push(byte)
+    }
+  }
+
+  word.into_text() else panic("what wasn't UTF-8 has been escaped")
+}
+
+fn hex_digit(value: u8) -> u8 {
+  if value < 10 { '0' + value } else { 'A' + (value - 10) }
+}
 
 // Returns the labels in a field's unfolded value, in order.
-pub fn labels_in(value: [u8]) -> List<List<u8>> {
+pub fn labels_in(value: [u8]) -> List<Name> {
   text = decoded(value)
-  var labels = List<List<u8>>(), at = 0
+  var labels = List<Name>(), at = 0
   while at < text.size {
     (label, size) = quoted_label(text[at..]) else plain_label(text[at..])
     name = label.trim_chars(" ")

@@ -52,3 +52,47 @@ test "labels that are written as Gmail writes them read back" (
   expect names_in(if is_encoded { "=?UTF-8?B?{codec.base64(value)}?=" } else { value })
     == names.map(name => "{name.trim_chars(" ")}").filter(name => name != "")
 }
+
+fn flags_in(values: [Str]) -> Flags { flags_of(values.map(value => labels_in(value))) }
+
+test "each state gives its own flag, and no keyword" {
+  (value, labels, is_deleted) = each(
+    ("", [Label.seen].list(), false),
+    ("Opened", [Label.seen].list(), false),
+    ("Opened,Unread", List<Label>(), false),
+    ("Unread,Starred", [Label.flagged].list(), false),
+    ("Unread,Draft", [Label.draft].list(), false),
+    ("Drafts", [Label.seen, :draft].list(), false),
+    ("Trash", [Label.seen].list(), true),
+  )
+  expect flags_in([value]) == Flags { labels: Set.of(labels), is_deleted }
+}
+
+test "any other label is a keyword, even a state in another case" {
+  name: Keyword = each("Inbox", "Spam", "unread", "STARRED", "draft", "trash", "Trash/Old")
+  expect flags_in([name]) == Flags { labels: Set.of([Label.seen, :keyword(name)]) }
+}
+
+test "only the first field gives flags, but all give keywords" {
+  expect flags_in(["Unread,Old", "Starred,Trash,Draft,Old,Older"])
+    == Flags { labels: Set.of([Label.keyword("Old"), :keyword("Older")]) }
+  expect flags_in(["Trash", "Unread"]) == Flags { labels: Set.of([Label.seen]), is_deleted: true }
+}
+
+test "a keyword has _ for a space, and escapes what could be mistaken" {
+  (name, keyword) = each(
+    ("Tax 2024", "Tax_2024"),
+    ("Tax_2024", "Tax%5F2024"),
+    ("Tax%5F2024", "Tax%255F2024"),
+    ("Smith, J", "Smith%2C_J"),
+    ("\u{0}\t\n\u{1f}\u{7f}", "%00%09%0A%1F%7F"),
+    ("!\"/\\~Été\u{85}\u{a0}", "!\"/\\~Été\u{85}\u{a0}"),
+  )
+  expect keyword_of(name.bytes) == keyword
+}
+
+expect keyword_of(concat(["caf", [0xe9], " é"])) == "caf%E9_%C3%A9"
+
+test "any label can be got back from its keyword" (name: Name) {
+  expect keyword_of(name).replace("_", " ").bytes.percent_decode() == name
+}
