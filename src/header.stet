@@ -2,6 +2,7 @@
 import extra/mbox
 import extra/mime
 import ./flags { Flags, Keyword, Label }
+import ./gmail
 import ./plain_reader { holds_flags, is_field, is_header_line, is_keyword_in, shows }
 
 // The bits of X-Mozilla-Status with which Thunderbird marks a message as deleted or forwarded.
@@ -13,6 +14,8 @@ const byte_order_mark = "\u{feff}"
 const stray_name = "X-Stray-Line: "
 
 const original_prefix = "X-Original-"
+
+const gmail_field = "X-Gmail-Labels"
 
 const printable = ascii_set_where(byte => byte is '!'..='~')
 
@@ -92,10 +95,34 @@ fn is_left_out(line: [u8], lowercase_names: Set<List<u8>>) -> Bool {
   is_telling and not lowercase_names.has(name.lower_ascii())
 }
 
-pub fn read_flags(message: [u8]) -> Flags {
+// With `merges_gmail`, Gmail's labels count too.
+pub fn read_flags(message: [u8], merges_gmail: Bool = false) -> Flags {
   headers = mime.Headers.parse(message)
+  fields = headers.fields()
+  var flags = mailbox_flags(fields)
+  if not merges_gmail { return flags }
+
+  label_fields = gmail_labels(fields)
+  if label_fields.is_empty() { return flags }
+
+  from_gmail = gmail.flags_of(label_fields)
+  flags.labels.add_all(from_gmail.labels)
+  if not fields.any(is_readable_mozilla_status) { flags.is_deleted = from_gmail.is_deleted }
+  flags
+}
+
+// Returns the labels in each of the X-Gmail-Labels fields.
+fn gmail_labels(fields: [mime.Field]) -> List<List<gmail.Name>> {
+  fields.filter(field => starts_field(field.raw, gmail_field)).map(field => {
+    (value, _) = cut_at_stray_line(field.value)
+    gmail.labels_in(mime.Field { ..field, value }.unfolded_value())
+  })
+}
+
+// Reads the fields of mutt, Dovecot and Thunderbird.
+fn mailbox_flags(fields: [mime.Field]) -> Flags {
   var labels = Set<Label>(), flag_fields = mbox.Message { bytes: [] }, may_be_deleted = true
-  for field in headers.fields() {
+  for field in fields {
     if not is_replaced(field.raw) or holds_word(field) { continue }
     (own_lines, _) = cut_at_stray_line(field.raw)
     value = own_lines.cut(':').1 else panic("a field has a colon")
@@ -135,11 +162,19 @@ fn is_forwarded(mozilla_status: [u8]) -> Bool {
   mozilla_status.trim().parse_digits(16) is some(bits) and (bits & mozilla_forwarded) != 0
 }
 
-// `take_flags` reads nothing from a value that doesn't fit in 16 bits, so that can't deny it
-// either.
 fn denies_deleted(mozilla_status: [u8]) -> Bool {
-  bits = mozilla_status.trim().parse_digits(16) else return false
-  bits <= 0xffff and (bits & mozilla_deleted) == 0
+  readable_bits(mozilla_status) is some(bits) and (bits & mozilla_deleted) == 0
+}
+
+fn is_readable_mozilla_status(field: mime.Field) -> Bool {
+  starts_field(field.raw, "X-Mozilla-Status")
+    and readable_bits(cut_at_stray_line(field.value).0) is not none
+}
+
+// `take_flags` reads nothing from a value that doesn't fit in 16 bits, so that has no say on
+// deleted either.
+fn readable_bits(mozilla_status: [u8]) -> u16? {
+  u16.of(try mozilla_status.trim().parse_digits(16))
 }
 
 fn writable_keyword(word: [u8]) -> Keyword {

@@ -233,3 +233,36 @@ test "whatever the header is like, the flags and the body read back" (
     expect written.bytes.utf8_lossy().count(kept.text) == message.count(kept.text)
   }
 }
+
+test "Gmail's labels are read from each of their fields in the header, however it's folded" {
+  (name, ending) = (each("X-Gmail-Labels", "x-gmail-LABELS", "X-Gmail-Labels "), each("\n", "\r\n"))
+  message = "{name}: \"a,\n b\",Starred\nDear Ann\n{name}:\n\tc,Unread\n\n{name}: body\n"
+  expect read_flags(message.replace("\n", ending), merges_gmail: true)
+    == labeled([:seen, :flagged, :keyword("a%2C_b"), :keyword("c")])
+}
+
+test "a copy is only seen by Gmail's rule if it has the field" {
+  expect read_flags("X-Gmail-Labels:\n\n", merges_gmail: true) == labeled([:seen])
+  other =
+    each("X-GM-THRID: 1", "X-Gmail-Labels-2: a", "X-Evolution: 1-0010", "A: b\n X-Gmail-Labels:")
+  expect read_flags("{other}\n\n", merges_gmail: true) == Flags {}
+}
+
+test "Trash decides whether a copy is deleted, unless Thunderbird does" {
+  (marks, is_in_trash) = ([each(Mark.all), each(Mark.all)], each(false, true))
+  own = marks.map(mark => "{mark.field}\n")
+  field = "X-Gmail-Labels: Unread,{if is_in_trash { "Trash" } else { "Draft" }}\n"
+  message = each("{field}{own[0]}{own[1]}\n", "{own[0]}{own[1]}{field}\n")
+  flags = read_flags(message, merges_gmail: true)
+  said = marks.filter_map(mark => mark.thunderbird_says)
+  expect flags.is_deleted == if said.is_empty() { is_in_trash } else { not said.has(false) }
+
+  var labels = read_flags(message).labels
+  if not is_in_trash { labels.add(:draft) }
+  expect flags.labels == labels
+}
+
+test "any label that's read can be written" (value: List<u8>) {
+  flags = read_flags(concat(["X-Gmail-Labels: ", value, "\n\n"]), merges_gmail: true)
+  expect read_flags(with_flags("\n", flags)) == flags
+}
