@@ -3,7 +3,7 @@ import extra/mbox
 import extra/mime
 import ./flags { Flags, Keyword, Label }
 import ./gmail
-import ./plain_reader { holds_flags, is_field, is_header_line, is_keyword_in, shows }
+import ./plain_reader { holds_flags, is_field, is_gmails, is_header_line, is_keyword_in, shows }
 
 // The bits of X-Mozilla-Status with which Thunderbird marks a message as deleted or forwarded.
 const mozilla_deleted = 0x0008
@@ -182,17 +182,21 @@ fn writable_keyword(word: [u8]) -> Keyword {
   word.percent_encode(printable)
 }
 
-// Returns the message with these flags in place of its own.
-pub fn with_flags(message: [u8], flags: Flags) -> List<u8> {
+// Returns the message with these flags in place of its own, which with `merges_gmail` include
+// Gmail's labels.
+pub fn with_flags(message: [u8], flags: Flags, merges_gmail: Bool = false) -> List<u8> {
   // The body comes through byte for byte, straight after the first blank line.
   claim plain_reader.body_of(result) == message[mime.Headers.parse(message).raw.size..]
 
   // The header shows these flags, and none that it had before.
   claim shows(plain_reader.header_of(result), flags)
+  claim if merges_gmail {
+    every line in plain_reader.header_of(result) { not is_gmails(line) }
+  }
 
   headers = mime.Headers.parse(message)
   cr = if headers.raw.ends_with("\r\n") { "\r" } else { "" }
-  (kept, added) = (kept_lines(headers), flag_lines(flags, cr))
+  (kept, added) = (kept_lines(headers, merges_gmail), flag_lines(flags, cr))
   proof plain_reader.other_fields_show_nothing(kept, added, flags)
   lines = kept + added
   body = message[headers.raw.size..]
@@ -217,7 +221,7 @@ fn joined(lines: [List<u8>]) -> List<u8> {
 // Each line ends with `cr`, and is without its LF.
 fn flag_lines(flags: Flags, cr: Str) -> List<List<u8>> {
   require cr is "" | "\r"
-  claim every line in result { is_header_line(line) }
+  claim every line in result { is_header_line(line) and not is_gmails(line) }
   claim shows(result, flags)
 
   var status = List<u8>(), x_status = List<u8>(), lines = List<List<u8>>()
@@ -266,17 +270,21 @@ fn spaced_keywords(labels: Set<Label>) -> List<u8> {
 // replaced. A word is kept under a name that no mail program reads flags from. Where a malformed
 // header ends depends on which fields it has, so these are made well formed, or changing its flags
 // could move lines into the body.
-fn kept_lines(headers: mime.Headers) -> List<List<u8>> {
+fn kept_lines(headers: mime.Headers, merges_gmail: Bool) -> List<List<u8>> {
   claim every line in result { is_header_line(line) and not holds_flags(line) }
+  claim if merges_gmail {
+    every line in result { not is_gmails(line) }
+  }
 
   fields = headers.fields()
   before = before_fields(headers, fields)
-  var kept = repaired(before.strip_prefix(byte_order_mark) else before, is_open: false)
+  var kept =
+    repaired(before.strip_prefix(byte_order_mark) else before, merges_gmail, is_open: false)
   for field in fields {
     if holds_word(field) {
-      kept.append(repaired(concat([original_prefix, field.raw]), is_open: true))
+      kept.append(repaired(concat([original_prefix, field.raw]), merges_gmail, is_open: true))
     } else {
-      kept.append(repaired(field.raw, is_open: closed_id(field) is none))
+      kept.append(repaired(field.raw, merges_gmail, is_open: closed_id(field) is none))
     }
   }
 
@@ -285,13 +293,16 @@ fn kept_lines(headers: mime.Headers) -> List<List<u8>> {
 
 // A stray line, which neither starts a field nor is indented, continues the field before it. If
 // there's none, or that field is closed or replaced, it gets a name of its own instead.
-fn repaired(lines: [u8], is_open: Bool) -> List<List<u8>> {
+fn repaired(lines: [u8], merges_gmail: Bool, is_open: Bool) -> List<List<u8>> {
   claim every line in result { is_header_line(line) and not holds_flags(line) }
+  claim if merges_gmail {
+    every line in result { not is_gmails(line) }
+  }
 
   var kept = List<List<u8>>(), is_dropping = false, can_continue = is_open
   for at, line in lines.split('\n').list() {
     if line.is_empty() or line == "\r".bytes { continue }
-    if at == 0 and is_replaced(line) {
+    if at == 0 and (is_replaced(line) or (merges_gmail and starts_field(line, gmail_field))) {
       (is_dropping, can_continue) = (true, false)
     } else if at > 0 and line[0] is not ' ' | '\t' {
       is_dropping = false

@@ -266,3 +266,12 @@ test "any label that's read can be written" (value: List<u8>) {
   flags = read_flags(concat(["X-Gmail-Labels: ", value, "\n\n"]), merges_gmail: true)
   expect read_flags(with_flags("\n", flags)) == flags
 }
+
+test "Gmail's labels are removed once they're merged, with their folded lines" {
+  name = each("X-Gmail-Labels", "x-gmail-labels", "X-Gmail-Labels \t")
+  start = each("", "\u{feff}")
+  (others, body) = ("X-GM-THRID: 1\nX-Evolution: 2\n", "\n{name}: body\n")
+  message = "{start}{name}: a,\n b\n{others}{name}:\nDear Ann\nA: b\n{body}"
+  expect with_flags(message, Flags {}, merges_gmail: true)
+    == "{others}X-Stray-Line: Dear Ann\nA: b\n{body}".bytes
+}

@@ -14,7 +14,11 @@ import ./source { Input, Source, changed, unreadable }
 // An input that has been read once. Its messages are at `start..end` among those of all the inputs.
 pub data Mailbox { input: Input, start: Size, end: Size, digest: [u8; 32] }
 
-pub type Survey { pub readonly mailboxes: List<Mailbox>, pub readonly messages: List<Summary> }
+pub type Survey {
+  pub readonly mailboxes: List<Mailbox>,
+  pub readonly messages: List<Summary>,
+  pub readonly merges_gmail: Bool,  // whether the messages' flags include Gmail's labels
+}
   claim covers(@mailboxes, @messages.size)
 
 // Whether the mailboxes share out this many messages in order, with no gap or overlap.
@@ -43,14 +47,15 @@ spec fn messages_read() -> [mbox.Message] {
 // How many files have been read to their ends.
 spec fn files_finished() -> Int { Source.next.calls.count(call => call.result is some(none)) }
 
-pub fn survey(inputs: [Input]) -> Survey {
+pub fn survey(inputs: [Input], merges_gmail: Bool) -> Survey {
   // Each input is read to its end, in order.
   claim before Source.next(file) { inputs.get(files_finished()) == file.input }
   claim if succeeds { files_finished() == inputs.size and Source.next never failed }
   claim if succeeds { result.mailboxes.map(mailbox => mailbox.input) == inputs }
 
   // Each message that's read has its own summary, at its own position.
-  claim if succeeds { summarizes(result.messages, messages_read()) }
+  claim if succeeds { summarizes(result.messages, messages_read(), merges_gmail) }
+  claim if succeeds { result.merges_gmail == merges_gmail }
 
   // A mailbox's messages end where its file did.
   claim if succeeds { ends_with_files(result.mailboxes) }
@@ -61,7 +66,7 @@ pub fn survey(inputs: [Input]) -> Survey {
     invariant mailboxes.map(mailbox => mailbox.input) == inputs[..done]
     invariant covers(mailboxes, messages.size)
     invariant Source.next.calls.size == messages.size + done and ends_with_files(mailboxes)
-    invariant summarizes(messages, messages_read())
+    invariant summarizes(messages, messages_read(), merges_gmail)
 
     start = messages.size
     var file = source.open(input)
@@ -69,31 +74,31 @@ pub fn survey(inputs: [Input]) -> Survey {
       invariant files_finished() == done and Source.next never failed
       invariant file.input == input and start <= messages.size
       invariant Source.next.calls.size == messages.size + done and ends_with_files(mailboxes)
-      invariant summarizes(messages, messages_read())
+      invariant summarizes(messages, messages_read(), merges_gmail)
 
-      messages.push(summary_of(message.bytes))
+      messages.push(summary_of(message.bytes, merges_gmail))
     }
 
     mailboxes.push(Mailbox { input, start, end: messages.size, digest: file.digest() })
   }
 
-  Survey { mailboxes, messages }
+  Survey { mailboxes, messages, merges_gmail }
 }
 
-fn summary_of(message: [u8]) -> Summary {
+fn summary_of(message: [u8], merges_gmail: Bool) -> Summary {
   known_by = identity.of_message(message)
   Summary {
     identity: known_by,
     fingerprint: if known_by is :body(own) { own } else { fingerprint.of_body(message) },
-    flags: header.read_flags(message),
+    flags: header.read_flags(message, merges_gmail),
   }
 }
 
-spec fn summarizes(summaries: [Summary], messages: [mbox.Message]) -> Bool {
+spec fn summarizes(summaries: [Summary], messages: [mbox.Message], merges_gmail: Bool) -> Bool {
   summaries.size == messages.size and every at, summary in summaries {
     summary.identity == identity.of_message(messages[at].bytes)
       and summary.fingerprint == fingerprint.of_body(messages[at].bytes)
-      and identical(summary.flags, header.read_flags(messages[at].bytes))
+      and identical(summary.flags, header.read_flags(messages[at].bytes, merges_gmail))
   }
 }
 
@@ -160,7 +165,7 @@ fn write_survivors(survey: Survey, fates: [Fate], add: fn([u8]) fails io.Error) 
     spec at = messages_read().size - 1
     last Source.next returned some(message)
       and fates.get(at) is some(:survives(flags))
-      and entry == stored(message, flags)
+      and entry == stored(message, flags, survey.merges_gmail)
       and write_entry.calls.size == survivor_count(fates[..at])
   }
 
@@ -183,7 +188,10 @@ fn write_survivors(survey: Survey, fates: [Fate], add: fn([u8]) fails io.Error) 
       invariant Source.next never failed and write_entry never failed
 
       if at == mailbox.end { fail changed(mailbox.input) }
-      if fates[at] is :survives(flags) { write_entry(stored(message, flags), add) }
+      if fates[at] is :survives(flags) {
+        write_entry(stored(message, flags, survey.merges_gmail), add)
+      }
+
       at += 1
     }
 
@@ -196,11 +204,11 @@ fn write_survivors(survey: Survey, fates: [Fate], add: fn([u8]) fails io.Error) 
 fn write_entry(entry: [u8], add: fn([u8]) fails io.Error) { add(entry) }
 
 // Returns a survivor as it's stored in the merged file.
-fn stored(message: mbox.Message, flags: Flags) -> List<u8> {
+fn stored(message: mbox.Message, flags: Flags, merges_gmail: Bool) -> List<u8> {
   // It has these flags, and its own body and sender.
   claim before mbox.write(survivor, out) {
     out.is_empty()
-      and survivor.bytes == header.with_flags(message.bytes, flags)
+      and survivor.bytes == header.with_flags(message.bytes, flags, merges_gmail)
       and survivor.sender == message.sender
   }
 
@@ -216,7 +224,7 @@ fn stored(message: mbox.Message, flags: Flags) -> List<u8> {
   claim any mbox.write(_, out) returned _ { out == result }
 
   survivor = mbox.Message {
-    bytes: header.with_flags(message.bytes, flags),
+    bytes: header.with_flags(message.bytes, flags, merges_gmail),
     sender: message.sender,
     received_at: message.received_at else sent_at(message.bytes),
   }

@@ -1,4 +1,4 @@
-// mboxmerge [--force] --out FILE MBOX...
+// mboxmerge [--force] [--gmail] --out FILE MBOX...
 import cli
 import io
 import system
@@ -11,6 +11,7 @@ import ./source { BadInput, Input }
 data Options {
   out: cli.File,  // the merged mbox file to write
   force: Bool,    // replace FILE if it exists
+  gmail: Bool,    // turn Gmail's labels into flags and keywords
   inputs: Files,  // the mbox files to merge, with the preferred copies first
 }
 
@@ -32,8 +33,9 @@ claim never uses report.print except [run]
 claim never uses Stdout except [report.print, cli.read, cli.report]
 
 fn run(options: Options) {
-  // Every file that's named is surveyed, in order.
-  claim before mailboxes.survey(inputs) {
+  // Every file that's named is surveyed, in order, and Gmail's labels are merged just if asked for.
+  claim before mailboxes.survey(_, merges_gmail) { merges_gmail == options.gmail }
+  claim before mailboxes.survey(inputs, _) {
     inputs.size == options.inputs.size and every at, input in inputs {
       input.path == options.inputs[at].path() and input.name == options.inputs[at].text()
     }
@@ -59,14 +61,14 @@ fn run(options: Options) {
   output = Output { path: options.out.path(), may_replace: options.force }
   mailboxes.check_output(output, inputs)
 
-  survey = mailboxes.survey(inputs)
+  survey = mailboxes.survey(inputs, options.gmail)
   fates = collapse.collapse(survey.messages)
   mailboxes.save_survivors(output, survey, fates)
   report.print(survey, fates) catch e { fail ReportLost { reason: "{e.reason}" } }
 }
 
 spec fn was_decided(survey: Survey, fates: [Fate]) -> Bool {
-  (any mailboxes.survey(_) returned found { identical(found, survey) })
+  (any mailboxes.survey(_, _) returned found { identical(found, survey) })
     and any collapse.collapse(messages) returned decided {
       identical(messages, survey.messages) and identical(decided, fates)
     }

@@ -727,3 +727,43 @@ test "the output and the report match a plain model" (inputs: Mailboxes) with sc
     expect files.all(((name, contents)) => read_file(name) == contents)
   })
 }
+
+// A message as a Takeout has it. `header` is any more whole lines.
+fn takeout(number: Int, labels: Str, header: Str = "") -> Text {
+  "From 17@xxx Fri May 03 10:30:00 +0000 2024\nX-Gmail-Labels: {labels}\n{header}"
+    + "Message-ID: <{number}@x>\n\ntext {number}\n\n"
+}
+
+// The same message as another program has it.
+fn local(number: Int, header: Str = "") -> Text {
+  entry("{header}Message-ID: <{number}@x>\n", "text {number}\n")
+}
+
+test "with --gmail, a survivor has its copies' labels as flags, and not their fields"
+    with scenarios {
+  thread = "X-GM-THRID: 17\n"
+  a = local(1, "X-Mozilla-Status: 0000\n") + takeout(2, "Trash,Unread,Old", thread)
+  b = takeout(1, "Inbox,Opened,Starred,Tax 2024", thread) + local(2, "X-Keywords: work\n")
+  merged = entry(
+    "Message-ID: <1@x>\nStatus: R\nX-Status: F\nX-Keywords: Inbox Tax_2024\n",
+    "text 1\n",
+  )
+    + "From 17@xxx Fri May  3 10:30:00 2024\n{thread}Message-ID: <2@x>\nX-Keywords: Old work\n"
+    + "\ntext 2\n\n"
+  with_mailboxes(a, b, () => {
+    expect run_command("--gmail -o out a b").exit_code == 0
+    expect read_file("out") == merged
+
+    // The stale Trash doesn't come back.
+    expect run_command("--gmail -o again out").exit_code == 0
+    expect read_file("again") == merged
+  })
+}
+
+test "labels after a header's end are body, with or without --gmail" with scenarios {
+  body = "Dear Ann\nX-Gmail-Labels: Trash\nBye\n\nmore\n"
+  with_mailboxes("{separator}Subject: a\n{body}\n", entry("", body), () => {
+    expect run_command("{each("", "--gmail ")}-o out a b").exit_code == 0
+    expect read_file("out") == entry("Subject: a\n", body)
+  })
+}

@@ -38,6 +38,8 @@ pub spec fn is_mozillas(line: [u8]) -> Bool {
     or is_field(line, "X-Mozilla-Keys")
 }
 
+pub spec fn is_gmails(line: [u8]) -> Bool { is_field(line, "X-Gmail-Labels") }
+
 pub spec fn has_letter(header: [[u8]], name: [u8], letter: u8) -> Bool {
   any line in header { is_field(line, name) and line[name.size..].has(letter) }
 }
