@@ -3,6 +3,7 @@ import io
 import printf
 import ./collapse { Fate, Identity, survivor_count }
 import ./mailboxes { Survey, start_of }
+import ./tally { Tally }
 
 // A message's mailbox, by its index, and its number there, which starts at 1.
 data Place { mailbox: Size, number: Size }
@@ -10,7 +11,8 @@ data Place { mailbox: Size, number: Size }
 // `at` is the dropped copy's position among all the input messages.
 data Duplicate { at: Size, place: Place, survivor: Place, output_number: Size, is_different: Bool }
 
-// Prints a line for each dropped copy, in the order of the input, and then the totals.
+// Prints a line for each dropped copy, in the order of the input, and then the totals. If Gmail's
+// labels were merged, the survivors' keywords and flags are counted in between.
 pub fn print(survey: Survey, fates: [Fate]) {
   require fates.size == survey.messages.size
 
@@ -18,20 +20,22 @@ pub fn print(survey: Survey, fates: [Fate]) {
     any duplicates(surveyed, decided) returned dropped {
       identical(surveyed, survey)
         and identical(decided, fates)
-        and io.printed() == listing(survey, dropped) + totals(fates.size, dropped)
+        and io.printed()
+          == listing(survey, dropped) + counts(survey, fates) + totals(fates.size, dropped)
     }
   }
 
-  print_lines(survey, duplicates(survey, fates))
+  print_lines(survey, duplicates(survey, fates), counts(survey, fates))
 }
 
-fn print_lines(survey: Survey, dropped: [Duplicate]) {
+fn print_lines(survey: Survey, dropped: [Duplicate], counted: Str) {
   claim if succeeds {
-    io.printed() == listing(survey, dropped) + totals(survey.messages.size, dropped)
+    io.printed() == listing(survey, dropped) + counted + totals(survey.messages.size, dropped)
   }
 
   io.with_stdout(add => {
     for duplicate in dropped { add(line(survey, duplicate)) }
+    add(counted)
     add(totals(survey.messages.size, dropped))
   })
 }
@@ -126,6 +130,21 @@ fn reason(identity: Identity) -> Text {
     :message_id(id) => "same Message-ID <{printf.replace_control_chars(id.utf8_lossy())}>"
     :body(_) => "same body"
   }
+}
+
+fn counts(survey: Survey, fates: [Fate]) -> Text {
+  if survey.merges_gmail { tally_lines(tally.of_survivors(fates)) } else { "" }
+}
+
+fn tally_lines(counted: Tally) -> Text {
+  var text = ""
+  for (keyword, count) in counted.keywords {
+    text.add("keyword {printf.replace_control_chars(keyword)}: {count}\n")
+  }
+
+  text.add("flags: {counted.seen} seen, {counted.flagged} flagged, ")
+  text.add("{counted.draft} draft, {counted.deleted} deleted\n")
+  text
 }
 
 fn totals(read_count: Size, dropped: [Duplicate]) -> Text {
