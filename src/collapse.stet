@@ -5,7 +5,12 @@ import ./flags { Flags, Label }
 pub type Identity = message_id(List<u8>) | body([u8; 32])
 
 // What the decision and the report need to know about one input message.
-pub data Summary { identity: Identity, fingerprint: [u8; 32], flags: Flags }
+pub data Summary {
+  identity: Identity,
+  fingerprint: [u8; 32],
+  flags: Flags,
+  has_gmail_field: Bool = false,
+}
 
 // A survivor is named by its position among all the input messages.
 pub type Fate = survives(Flags) | merged_into(Size)

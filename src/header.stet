@@ -15,7 +15,7 @@ const stray_name = "X-Stray-Line: "
 
 const original_prefix = "X-Original-"
 
-const gmail_field = "X-Gmail-Labels"
+const gmail_name = "X-Gmail-Labels"
 
 const printable = ascii_set_where(byte => byte is '!'..='~')
 
@@ -96,9 +96,7 @@ fn is_left_out(line: [u8], lowercase_names: Set<List<u8>>) -> Bool {
 }
 
 // With `merges_gmail`, Gmail's labels count too.
-pub fn read_flags(message: [u8], merges_gmail: Bool = false) -> Flags {
-  headers = mime.Headers.parse(message)
-  fields = headers.fields()
+pub fn flags_in(fields: [mime.Field], merges_gmail: Bool) -> Flags {
   var flags = mailbox_flags(fields)
   if not merges_gmail { return flags }
 
@@ -111,9 +109,11 @@ pub fn read_flags(message: [u8], merges_gmail: Bool = false) -> Flags {
   flags
 }
 
+pub fn is_gmail_field(field: mime.Field) -> Bool { starts_field(field.raw, gmail_name) }
+
 // Returns the labels in each of the X-Gmail-Labels fields.
 fn gmail_labels(fields: [mime.Field]) -> List<List<gmail.Name>> {
-  fields.filter(field => starts_field(field.raw, gmail_field)).map(field => {
+  fields.filter(is_gmail_field).map(field => {
     (value, _) = cut_at_stray_line(field.value)
     gmail.labels_in(mime.Field { ..field, value }.unfolded_value())
   })
@@ -302,7 +302,7 @@ fn repaired(lines: [u8], merges_gmail: Bool, is_open: Bool) -> List<List<u8>> {
   var kept = List<List<u8>>(), is_dropping = false, can_continue = is_open
   for at, line in lines.split('\n').list() {
     if line.is_empty() or line == "\r".bytes { continue }
-    if at == 0 and (is_replaced(line) or (merges_gmail and starts_field(line, gmail_field))) {
+    if at == 0 and (is_replaced(line) or (merges_gmail and starts_field(line, gmail_name))) {
       (is_dropping, can_continue) = (true, false)
     } else if at > 0 and line[0] is not ' ' | '\t' {
       is_dropping = false

@@ -1,5 +1,9 @@
 fn labeled(labels: [Label]) -> Flags { Flags { labels: Set.of(labels) } }
 
+fn read_flags(message: [u8], merges_gmail: Bool = false) -> Flags {
+  flags_in(mime.Headers.parse(message).fields(), merges_gmail)
+}
+
 fn body_of(message: [u8]) -> [u8] { message[mime.Headers.parse(message).raw.size..] }
 
 test "flags are read from the fields of mutt, Dovecot and Thunderbird" {

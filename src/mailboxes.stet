@@ -87,18 +87,23 @@ pub fn survey(inputs: [Input], merges_gmail: Bool) -> Survey {
 
 fn summary_of(message: [u8], merges_gmail: Bool) -> Summary {
   known_by = identity.of_message(message)
+  headers = mime.Headers.parse(message)
+  fields = headers.fields()
   Summary {
     identity: known_by,
     fingerprint: if known_by is :body(own) { own } else { fingerprint.of_body(message) },
-    flags: header.read_flags(message, merges_gmail),
+    flags: header.flags_in(fields, merges_gmail),
+    has_gmail_field: fields.any(header.is_gmail_field),
   }
 }
 
 spec fn summarizes(summaries: [Summary], messages: [mbox.Message], merges_gmail: Bool) -> Bool {
   summaries.size == messages.size and every at, summary in summaries {
+    spec fields = mime.Headers.parse(messages[at].bytes).fields()
     summary.identity == identity.of_message(messages[at].bytes)
       and summary.fingerprint == fingerprint.of_body(messages[at].bytes)
-      and identical(summary.flags, header.read_flags(messages[at].bytes, merges_gmail))
+      and identical(summary.flags, header.flags_in(fields, merges_gmail))
+      and summary.has_gmail_field == fields.any(header.is_gmail_field)
   }
 }
 

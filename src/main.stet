@@ -65,6 +65,15 @@ fn run(options: Options) {
   fates = collapse.collapse(survey.messages)
   mailboxes.save_survivors(output, survey, fates)
   report.print(survey, fates) catch e { fail ReportLost { reason: "{e.reason}" } }
+  if not options.gmail { warn_of_labels(survey) }
+}
+
+fn warn_of_labels(survey: Survey) {
+  count = survey.messages.count(message => message.has_gmail_field)
+  if count == 0 { return }
+  io.print_error(
+    "mboxmerge: Gmail labels on {count} of the messages were not merged (--gmail merges them)"
+  )
 }
 
 spec fn was_decided(survey: Survey, fates: [Fate]) -> Bool {

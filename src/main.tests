@@ -876,3 +876,29 @@ test "a keyword can't put control characters in the report" with scenarios {
     "1 read, 1 written, 0 dropped",
   ])
 }
+
+fn warning(count: Int) -> Text {
+  "mboxmerge: Gmail labels on {count} of the messages were not merged (--gmail merges them)\n"
+}
+
+test "without --gmail, labels are an ordinary field, and the copies with one are counted"
+    with scenarios {
+  labels = each("X-Gmail-Labels: Trash\n", "x-gmail-labels :\n", "X-Gmail-Labels: a\n".repeat(2))
+  a = local(1, "X-Mozilla-Status: 0000\n") + entry("", labels)
+  with_mailboxes(a, takeout(1, "Inbox,Opened,Starred,Tax 2024") + local(2, labels), () => {
+    expect run_command("-o out a b") == CommandResult {
+      stdout: "b #1 merged into a #1 (output #1): same Message-ID <1@x>\n"
+        + "4 read, 3 written, 1 dropped\n",
+      stderr: warning(2),
+    }
+
+    expect read_file("out") == local(1) + entry("", labels) + local(2, labels)
+  })
+}
+
+test "a merge that fails doesn't warn of labels" with scenarios {
+  with_mailboxes(takeout(1, "Inbox"), "", () => {
+    expect run_command("-o out a x") == refusal(2, "x: no such file or folder")
+    expect run_command("-o x/out a") == refusal(3, "can't save x/out: no such file or folder")
+  })
+}
