@@ -635,6 +635,19 @@ type Wording = hello | goodbye
 type Form = plain | crlf | padded | base64 | quoted_printable
 type Keyword = work | home
 
+table GmailLabel | text: Str      | keyword: Str? {
+  opened         | "Opened"       | none
+  unread         | "Unread"       | none
+  starred        | "Starred"      | none
+  draft          | "Draft"        | none
+  drafts         | "Drafts"       | none
+  trash          | "Trash"        | none
+  work           | "work"         | "work"
+  spaced         | "Tax 2024"     | "Tax_2024"
+  underscored    | "Tax_2024"     | "Tax%5F2024"
+  quoted         | "\"Smith, J\"" | "Smith%2C_J"
+}
+
 data Sample {
   id: Id?,
   wording: Wording,
@@ -643,10 +656,57 @@ data Sample {
   is_flagged: Bool,
   is_deleted: Bool,
   keyword: Keyword?,
+  labels: List<GmailLabel>?,
 }
 
-// Writes `sample` with the flags that SPEC.md gives the survivor of `copies`.
-fn Sample.entry(self, copies: [Sample]) -> Text {
+data Marks {
+  is_seen: Bool,
+  is_flagged: Bool,
+  is_draft: Bool,
+  is_deleted: Bool,
+  keywords: List<Text>,
+}
+
+fn Sample.marks(self, merges_gmail: Bool) -> Marks {
+  labels = if merges_gmail { @labels } else { none }
+  named = labels else []
+  own = [@keyword].filter_map(it => it).map(it => "{it.name}")
+  Marks {
+    is_seen: @is_seen or (labels is not none and not named.has(:unread)),
+    is_flagged: @is_flagged or named.has(:starred),
+    is_draft: named.has(:draft) or named.has(:drafts),
+    is_deleted: if labels is none { @is_deleted } else { named.has(:trash) },
+    keywords: own + named.filter_map(it => it.keyword).map(it => "{it}"),
+  }
+}
+
+// The marks that SPEC.md gives the survivor of `copies`.
+fn combined(copies: [Sample], merges_gmail: Bool) -> Marks {
+  all = copies.map(it => it.marks(merges_gmail))
+  Marks {
+    is_seen: all.any(it => it.is_seen),
+    is_flagged: all.any(it => it.is_flagged),
+    is_draft: all.any(it => it.is_draft),
+    is_deleted: all.all(it => it.is_deleted),
+    keywords: Set.of(all.flat_map(it => it.keywords)).keys(),
+  }
+}
+
+// The lines that --gmail adds to the report.
+fn counts_of(survivors: [Marks]) -> Text {
+  var lines = ""
+  for keyword in ["Smith%2C_J", "Tax%5F2024", "Tax_2024", "home", "work"] {
+    count = survivors.count(it => it.keywords.has(keyword))
+    if count > 0 { lines += "keyword {keyword}: {count}\n" }
+  }
+
+  (seen, flagged) = (survivors.count(it => it.is_seen), survivors.count(it => it.is_flagged))
+  (draft, deleted) = (survivors.count(it => it.is_draft), survivors.count(it => it.is_deleted))
+  "{lines}flags: {seen} seen, {flagged} flagged, {draft} draft, {deleted} deleted\n"
+}
+
+// Writes `sample` as the survivor of `copies`.
+fn Sample.entry(self, copies: [Sample], merges_gmail: Bool = false) -> Text {
   word = @wording.name
   (encoding, body) = match @form {
     :plain => ("7bit", "{word}\nAnn\n")
@@ -656,16 +716,19 @@ fn Sample.entry(self, copies: [Sample]) -> Text {
     :quoted_printable => ("quoted-printable", "{word}=20\n=41=\nnn\n")
   }
 
-  var fields = "Content-Transfer-Encoding: {encoding}\n", letters = "", keywords = List<Keyword>()
+  var fields = "Content-Transfer-Encoding: {encoding}\n", letters = ""
   if @id is some(id) { fields += "Message-ID: <{id}>\n" }
-  if copies.any(it => it.is_seen) { fields += "Status: R\n" }
-  if copies.any(it => it.is_flagged) { letters += "F" }
-  if copies.all(it => it.is_deleted) { letters += "D" }
-  if letters != "" { fields += "X-Status: {letters}\n" }
-  for keyword in copies.filter_map(it => it.keyword) { _ = keywords.push_unique(keyword) }
-  if keywords.size > 0 {
-    fields += "X-Keywords: {keywords.map(it => it.name).join(" ")}\n"
+  if not merges_gmail and @labels is some(labels) {
+    fields += "X-Gmail-Labels: {labels.map(it => it.text).join(",")}\n"
   }
+
+  marks = combined(copies, merges_gmail)
+  if marks.is_seen { fields += "Status: R\n" }
+  if marks.is_flagged { letters += "F" }
+  if marks.is_deleted { letters += "D" }
+  if marks.is_draft { letters += "T" }
+  if letters != "" { fields += "X-Status: {letters}\n" }
+  if marks.keywords.size > 0 { fields += "X-Keywords: {marks.keywords.join(" ")}\n" }
 
   entry(fields, body)
 }
@@ -679,6 +742,7 @@ type Mailboxes = List<List<Sample>> where 1 <= it.size <= 6
 test "a message is merged in the same way whatever its lines end in" (samples: List<Sample>)
     with scenarios {
   (ending, first) = (each("\r", "\r\n"), each("", "Status: O\n"))
+  option = each("", "--gmail ")
   var plain = "", other = ""
   for sample in samples {
     message = first + sample.entry([sample]).trim_prefix(separator).replace("\r\n", "\n")
@@ -687,13 +751,14 @@ test "a message is merged in the same way whatever its lines end in" (samples: L
   }
 
   with_mailboxes(plain, other, () => {
-    expect run_command("-o plain a").stdout.replace("a #", "b #")
-      == run_command("-o other b").stdout
+    expect run_command("{option}-o plain a").stdout.replace("a #", "b #")
+      == run_command("{option}-o other b").stdout
     expect read_file("other")?.replace(ending, "\n") == read_file("plain")
   })
 }
 
 test "the output and the report match a plain model" (inputs: Mailboxes) with scenarios {
+  merges_gmail = each(false, true)
   var files = List<(Text, Text)>(), samples = List<Sample>(), places = List<Text>()
   for at, input in inputs {
     files.push(("in{at}", input.map(it => it.entry([it])).join("")))
@@ -701,7 +766,7 @@ test "the output and the report match a plain model" (inputs: Mailboxes) with sc
     places.append(List.filled_by(input.size, n => "in{at} #{n + 1}"))
   }
 
-  var merged = "", listing = "", written = List<Sample>(), different = 0
+  var merged = "", listing = "", written = List<Sample>(), marks = List<Marks>(), different = 0
   for at, sample in samples {
     if written.find_where(it => it.is_same(sample)) is some(position) {
       first = samples.find_where(it => it.is_same(sample)) else panic("it's the same as itself")
@@ -714,15 +779,21 @@ test "the output and the report match a plain model" (inputs: Mailboxes) with sc
       listing += "{places[at]} merged into {places[first]} (output #{position + 1}): same {why}\n"
     } else {
       written.push(sample)
-      merged += sample.entry(samples.filter(it => it.is_same(sample)))
+      copies = samples.filter(it => it.is_same(sample))
+      merged += sample.entry(copies, merges_gmail)
+      marks.push(combined(copies, merges_gmail))
     }
   }
 
+  labeled = samples.count(it => it.labels is not none)
+  stderr = if labeled > 0 and not merges_gmail { warning(labeled) } else { "" }
+  if merges_gmail { listing += counts_of(marks) }
   listing += "{samples.size} read, {written.size} written, {samples.size - written.size} dropped"
   listing += if different > 0 { " ({different} with a different body)\n" } else { "\n" }
   with_files(files, () => {
     names = files.map(((name, _)) => name).join(" ")
-    expect run_command("-o out {names}") == CommandResult { stdout: listing }
+    option = if merges_gmail { "--gmail " } else { "" }
+    expect run_command("{option}-o out {names}") == CommandResult { stdout: listing, stderr }
     expect read_file("out") == merged
     expect files.all(((name, contents)) => read_file(name) == contents)
   })

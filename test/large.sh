@@ -78,3 +78,32 @@ letters() {
 letters '' > sentences.mbox
 "$PROGRAM" -o whole.mbox sentences.mbox > report
 letters '>' | cmp - whole.mbox
+
+# A large Takeout gives its labels to the mailbox that it overlaps.
+messages 100000 300000 0 0 |
+  awk '{ print } /^From / { print "X-Gmail-Labels: Inbox,Starred,Tax " n++ % 2 }' > takeout.mbox
+"$PROGRAM" --gmail -o gmail.mbox a.mbox takeout.mbox > report
+tail -n 5 report > counts
+cmp counts - <<'END'
+keyword Inbox: 200000
+keyword Tax_0: 100000
+keyword Tax_1: 100000
+flags: 200000 seen, 200000 flagged, 0 draft, 0 deleted
+400000 read, 300000 written, 100000 dropped
+END
+[ "$(grep -c '^X-Keywords: Inbox Tax_1$' gmail.mbox)" = 100000 ]
+[ "$(grep -c '^X-Gmail-Labels' gmail.mbox)" = 0 ]
+
+"$PROGRAM" -o unmerged.mbox a.mbox takeout.mbox > report 2> warning
+grep -q 'Gmail labels on 200000 of the messages were not merged' warning
+
+# Neither a great many labels, nor quotes and encoded words that never close, may stall the merge.
+for format in 'k%d,' '"k%d,' '""k%d,' '=?UTF-8?Q?k%d,' '=?UTF-8?Q?k%d?=,' '\377k%d,'; do
+  LC_ALL=C awk -v format="$format" 'BEGIN {
+    printf "From ann@example.com Thu Jan  1 00:00:01 2015\nX-Gmail-Labels: "
+    for (n = 0; n < 300000; n++) printf format, n
+    print "\n\nbody\n"
+  }' > labels.mbox
+  "$PROGRAM" --gmail --force -o labeled.mbox labels.mbox labels.mbox > report
+  [ "$(grep -c '^keyword .*: 1$' report)" = 300000 ]
+done
