@@ -9,6 +9,26 @@ pub type Name = List<u8> where it.size > 0
 pub fn flags_of(fields: [List<Name>]) -> Flags {
   require fields.size > 0
 
+  // The first field gives the flags.
+  claim result.labels.has(:seen) == not is_among(fields[0], "Unread")
+  claim result.labels.has(:flagged) == is_among(fields[0], "Starred")
+  claim result.labels.has(:draft) == (is_among(fields[0], "Draft") or is_among(fields[0], "Drafts"))
+  claim result.is_deleted == is_among(fields[0], "Trash")
+  claim not result.labels.has(:old) and not result.labels.has(:answered)
+
+  // Every label but the six has its keyword, and there are no others.
+  claim every names in fields {
+    every name in names { is_one_of_six(name) or has_keyword_for(result.labels, name) }
+  }
+
+  claim every label in result.labels {
+    if label is :keyword(keyword) {
+      any names in fields {
+        any name in names { not is_one_of_six(name) and name == name_of(keyword.bytes) }
+      }
+    }
+  }
+
   first = fields[0]
   var labels = Set<Label>()
   if not has(first, "Unread") { labels.add(:seen) }
@@ -23,6 +43,35 @@ pub fn flags_of(fields: [List<Name>]) -> Flags {
   Flags { labels, is_deleted: has(first, "Trash") }
 }
 
+pub spec fn is_among(names: [Name], wanted: [u8]) -> Bool {
+  any name in names { name == wanted }
+}
+
+pub spec fn is_one_of_six(name: [u8]) -> Bool {
+  name is "Opened" | "Unread" | "Starred" | "Draft" | "Drafts" | "Trash"
+}
+
+pub spec fn has_keyword_for(labels: Set<Label>, name: [u8]) -> Bool {
+  any label in labels {
+    label is :keyword(keyword) and name_of(keyword.bytes) == name
+  }
+}
+
+// The one label that a keyword stands for.
+pub spec fn name_of(keyword: [u8]) -> [u8] {
+  last = keyword.last() else return []
+  at = keyword.size - 3
+  if at >= 0 and keyword[at] == '%' {
+    name_of(keyword[..at]) + [u8.wrap(16 * digit_value(keyword[at + 1]) + digit_value(last))]
+  } else {
+    name_of(keyword[..keyword.size - 1]) + [if last == '_' { ' ' } else { last }]
+  }
+}
+
+spec fn digit_value(digit: u8) -> Int {
+  if digit <= '9' { Int(digit) - 48 } else { Int(digit) - 55 }
+}
+
 fn has(names: [Name], wanted: Str) -> Bool { names.any(name => name == wanted.bytes) }
 
 fn is_state(name: [u8]) -> Bool {
@@ -30,9 +79,15 @@ fn is_state(name: [u8]) -> Bool {
 }
 
 fn keyword_of(name: Name) -> Keyword {
+  // The label can be got back, so two different labels never become one keyword.
+  claim name_of(result.bytes) == name
+
   is_text = name.utf8() is not none
   var word = List<u8>()
-  for byte in name {
+  for at, byte in name {
+    invariant name_of(word) == name[..at]
+    invariant not word.last_items(2).has('%')
+
     if byte == ' ' {
       word.push('_')
     } else if byte is '_' | '%' | ',' | 0..=0x1f | 0x7f or (byte > 0x7f and not is_text) {

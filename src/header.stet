@@ -97,6 +97,28 @@ fn is_left_out(line: [u8], lowercase_names: Set<List<u8>>) -> Bool {
 
 // With `merges_gmail`, Gmail's labels count too.
 pub fn flags_in(fields: [mime.Field], merges_gmail: Bool) -> Flags {
+  // No label is lost, and nor is anything that the other fields give, apart from deleted.
+  claim if merges_gmail {
+    every names in gmail_labels(fields) {
+      every name in names {
+        gmail.is_one_of_six(name) or gmail.has_keyword_for(result.labels, name)
+      }
+    }
+  }
+
+  claim result.labels.has_all(mailbox_flags(fields).labels)
+  claim if not merges_gmail { identical(result, mailbox_flags(fields)) }
+
+  // Gmail decides whether a copy that has its field is deleted, unless Thunderbird does.
+  claim result.is_deleted
+    == if merges_gmail
+        and not gmail_labels(fields).is_empty()
+        and not fields.any(is_readable_mozilla_status) {
+          gmail.is_among(gmail_labels(fields)[0], "Trash")
+        } else {
+          mailbox_flags(fields).is_deleted
+        }
+
   var flags = mailbox_flags(fields)
   if not merges_gmail { return flags }
 
