@@ -59,6 +59,7 @@ fn duplicates(survey: Survey, fates: [Fate]) -> List<Duplicate> {
   places = places_of(survey)
   var dropped = List<Duplicate>(), output_numbers = List<Size>(), written: Size = 0
   for at, fate in fates {
+    // Just the dropped copies so far are listed, in order.
     invariant dropped.map(it => Int(it.at))
       == range_list(0, at).filter(done => fates[done] is :merged_into(_))
     invariant written == survivor_count(fates[..at]) and dropped.size == at - written
