@@ -46,9 +46,10 @@ In such a mailbox, any other line that looks like a separator still cuts its mes
 of that line is lost. `From Fri 3 May 2024 at 10:30 we are shut.` does, and so does a line with a time
 and a year if a later line of its paragraph starts with `Note:` or `https:`.
 
-Memory holds one message at a time, and a few hundred bytes for each of the others. But a
-Content-Length that's far too large makes it hold twice that much of the file, and a run of messages
-with separators such as "From root" is held all at once. NOTES.md has the finer rules.
+Memory holds one message at a time, and a few hundred bytes for each of the others, or about a
+kilobyte for one with five keywords. But a Content-Length that's far too large makes it hold twice
+that much of the file, and a run of messages with separators such as "From root" is held all at once.
+NOTES.md has the finer rules.
 
 | Exit code | Meaning |
 |-|-|
@@ -57,6 +58,37 @@ with separators such as "From root" is held all at once. NOTES.md has the finer 
 | 3 | The output couldn't be saved. |
 | 101 | The report couldn't be printed, though the merge is saved. A crash has this code too. |
 | 141 | The merge is saved, but the report's reader stopped early, as `head` does. |
+
+## Gmail's labels
+A Gmail Takeout keeps each message's folders and state in an X-Gmail-Labels field. `--gmail` turns
+these into flags and keywords, which combine across copies as others do, and removes the field from
+the survivors. Labels match exactly, in their own case. A copy with the field, even an empty one, is:
+- seen unless it has `Unread`;
+- flagged if it has `Starred`;
+- a draft if it has `Draft` or `Drafts`;
+- deleted exactly when it has `Trash`, whatever its X-Status says, unless a readable X-Mozilla-Status
+  decides.
+
+Its other fields still add their other flags and keywords. Every label but those five and `Opened`
+becomes a keyword, even `Inbox` and `Spam`. A space becomes `_`, and an underscore, percent sign, comma
+or ASCII control character becomes `%` and two hexadecimal digits. So `Tax 2024` gives `Tax_2024`, and
+`Tax_2024` gives `Tax%5F2024`.
+
+**Only Gmail's English names are known.** An export in another language comes out all seen, with its
+own words as keywords.
+
+So that you can compare the result with Gmail, the report then counts the survivors that have each
+keyword, whatever its source, and each of four flags.
+
+    b #1 merged into a #1 (output #1): same Message-ID <1@x>
+    keyword Inbox: 2
+    keyword Tax_2024: 1
+    flags: 2 seen, 1 flagged, 0 draft, 0 deleted
+    3 read, 2 written, 1 dropped
+
+Without `--gmail`, a survivor keeps its first copy's field, and the other copies' labels are lost. A
+warning on standard error says how many copies had the field. If you see it, merge the original files
+again with the option.
 
 ## What's proved
 These hold for every merge that succeeds. That a merge does succeed is only tested.
@@ -73,10 +105,17 @@ tested:
 - A survivor is given exactly the flags and keywords that its copies have, and is deleted exactly
   when they all are.
 
+**Gmail's labels,** with `--gmail`. Given the labels in each of a copy's fields, whose finding,
+decoding and splitting are only tested:
+- Each label but the six gives the copy, and so its survivor, a keyword from which that label can be
+  got back. So two different labels never become one keyword. The exact spelling is only tested.
+- A copy that has the field and no readable X-Mozilla-Status is deleted exactly when its first field
+  has `Trash`. Which X-Mozilla-Status is readable is only tested.
+
 **Writing.** The files are read again, and each survivor is passed on to be saved once, in order, with
 the flags that it was given. No dropped copy is.
 - Its Status, X-Status and X-Keywords fields show exactly those flags, and none of Thunderbird's
-  fields of flags is left.
+  fields of flags is left. With `--gmail`, nor is any X-Gmail-Labels field.
 - What follows its first blank line is its old body, byte for byte. Finding where the old body began
   is only tested.
 - It keeps its separator's sender, and its separator's date if that could be read.
@@ -84,11 +123,13 @@ the flags that it was given. No dropped copy is.
 This proof stops at the message that extra/mbox is given, and at the call that adds the result to the
 file. So the separator line, the quoting and the saving are only tested.
 
-**Reporting.** After the save, the report prints a line for each dropped copy, in order, and then the
-totals, and nothing else. Each line is made from that copy's place, its survivor's place and the
-survivor's number in the output. A copy is noted as different exactly when its body's fingerprint
-isn't its survivor's. The totals are made from the true number read and the list of dropped copies.
-Putting these into words, and counting the different ones, are only tested.
+**Reporting.** After the save, the report prints a line for each dropped copy, in order, then any
+counts of keywords and flags, then the totals, and nothing else. Each line is made from that copy's
+place, its survivor's place and the survivor's number in the output. A copy is noted as different
+exactly when its body's fingerprint isn't its survivor's. The totals are made from the true number
+read and the list of dropped copies. The counts are those of the flags that the survivors are written
+with, and have each of their keywords once, in byte order. Putting all these into words, printing the
+counts just with `--gmail`, and counting the different ones, are only tested.
 
 **Your files.** The only change that the program makes to any file is to save the output that you
 named. That doesn't begin until the system has said that there's no such file or, with `--force`, that
@@ -98,6 +139,7 @@ it's none of the inputs. A merge that failed never exits with 0.
 Besides the parts that are named above:
 - That a fingerprint, which is a SHA-256, ignores what it should and nothing else.
 - That a word gives no flags, and that Thunderbird decides whether its copy is deleted.
+- That a copy is seen, flagged or a draft as its labels say, and the warning about unmerged labels.
 - That a survivor keeps its words and the rest of its header, and that a malformed one is repaired.
 - The whole file and report, against a plain model on up to six generated mailboxes, and that
   generated bodies come back from the file unchanged.
