@@ -1,11 +1,9 @@
 # Notes
 
 ## Open questions
-- Is a label "wholly in double quotes" if there are spaces outside them, as in `Inbox, "Smith, J"`?
-  It's taken to be, since folding the field after a comma leaves a space there.
-- What should a damaged encoded word give? It's decoded as far as it can be, with U+FFFD for a byte
-  that its charset doesn't have. Labels are compared after that, so two that differ only in such
-  bytes are one label.
+- What if `--force --report FILE` names an input, or the output? The ticket says that any file of that
+  name is replaced, but that would destroy mail, against rules 1 and 7. So it's refused, with or
+  without `--force`: the exit code is 2, and nothing is saved.
 
 ## Rules that must always hold
 1. No message goes missing: each one is written, or is listed as a duplicate of exactly one written
@@ -16,15 +14,19 @@
 4. A survivor has every flag and keyword of every copy, and no others, apart from deleted.
 5. A survivor is marked deleted only if every copy was.
 6. A survivor's body is the bytes of its first copy.
-7. My mailboxes are never changed, and I never get half of a merged file.
+7. My mailboxes are never changed, and I never get half of a merged file or of a saved report.
 8. A dropped copy is marked "different body" exactly when its body differs from its survivor's.
 9. Neither a word nor a mark that Thunderbird contradicts makes a message deleted.
 10. A sentence that starts with "From ", as README.md defines one, stays whole in its own message.
 11. With `--gmail`, each label of each copy, apart from Opened, Unread, Starred, Draft, Drafts and
-    Trash, is a keyword on its survivor, and two different labels never become one keyword.
+    Trash, is a keyword on its survivor, and two labels that differ once they're decoded never become
+    one keyword.
 12. Trash deletes a message only if all its copies are deleted.
 13. The report's counts are those of the merged file.
 14. Gmail's labels never affect which messages collapse.
+15. The saved report is, byte for byte, what the same merge prints without `--report`.
+16. Every dropped copy with a different body is shown on standard output, even with `--report`.
+17. A merge that fails leaves the report's file as it was, or absent.
 
 ## Other rules
 - Messages with no Message-ID collapse by body alone, even if it's empty. The first copy survives
@@ -49,11 +51,14 @@
 - X-GM-THRID and X-Evolution are ordinary fields, so a survivor has just its first copy's. So is
   X-Gmail-Labels without `--gmail`. Thunderbird's "deleted on the IMAP server" mark is removed.
 - With `--gmail`, each X-Gmail-Labels field in a copy's own header, with its name in any case, is
-  unfolded, decoded and then split at commas. A label that's wholly in double quotes may hold commas,
-  and `""` in it is one quote. Any other quote is an ordinary character. Labels are then trimmed of
-  spaces, and empty ones are ignored. Of several fields, the first gives flags and all give keywords.
+  unfolded, decoded and then split at commas. A label that's wholly in double quotes, apart from
+  spaces outside them, may hold commas, and `""` in it is one quote. Any other quote is an ordinary
+  character. Labels are then trimmed of spaces, and empty ones are ignored. Of several fields, the
+  first gives flags and all give keywords.
 - A tab in that field is part of its label, even after a fold, unless it's at either end of the
   field. A stray line after the field is no part of it.
+- A damaged encoded word is decoded as far as it can be, with U+FFFD for a byte that its charset
+  doesn't have.
 - A label that isn't UTF-8, outside any encoded word, has each byte beyond ASCII percent-encoded.
 - The report shows U+FFFD for a character that a terminal would act on, such as a direction mark, in
   a keyword as in a Message-ID. The merged file has the keyword itself.
@@ -89,5 +94,10 @@
   the two readings. Inputs aren't locked.
 - A new output can be read only by its owner. Without `--force`, its name is checked at the start and
   just before it's saved, so only a file that appears in that last moment can be replaced.
-- A merge that's stopped by Ctrl-C or a kill may leave a hidden `.saving~` file beside the output. The
-  next merge to that name removes it.
+- The report's name is checked at those two times too, and again just before the report is saved. By
+  then the merge is saved, so a refusal has exit code 101. That's also when a report is found to be
+  the output, if that only shows once the output exists, as with a link to it.
+- The report is saved before anything is printed, so it's whole even if standard output fails.
+- A merge that's stopped by Ctrl-C or a kill may leave a hidden `.saving~` file beside the output or
+  the report. The next save to that name removes it. If it's stopped between the two saves, the merged
+  file is new and the report's file is as it was.
