@@ -77,6 +77,9 @@ or ASCII control character becomes `%` and two hexadecimal digits. So `Tax 2024`
 **Only Gmail's English names are known.** An export in another language comes out all seen, with its
 own words as keywords.
 
+Labels are compared after they're decoded. So two that differ only in the damaged bytes of an encoded
+word, such as `=?UTF-8?Q?a=81?=` and `=?UTF-8?Q?a=8D?=`, are one label.
+
 So that you can compare the result with Gmail, the report then counts the survivors that have each
 keyword, whatever its source, and each of four flags.
 
@@ -108,7 +111,8 @@ tested:
 **Gmail's labels,** with `--gmail`. Given the labels in each of a copy's fields, whose finding,
 decoding and splitting are only tested:
 - Each label but the six gives the copy, and so its survivor, a keyword from which that label can be
-  got back. So two different labels never become one keyword. The exact spelling is only tested.
+  got back. So two labels that differ once they're decoded never become one keyword. The exact
+  spelling is only tested.
 - A copy that has the field and no readable X-Mozilla-Status is deleted exactly when its first field
   has `Trash`. Which X-Mozilla-Status is readable is only tested.
 

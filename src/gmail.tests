@@ -30,6 +30,11 @@ test "a byte that isn't UTF-8 stays, and doesn't change the labels around it" {
     == [concat(["é"]), concat(["a", [0x81]]), concat(["a", [0x8d]]), concat(["b"])]
 }
 
+test "labels that differ only in an encoded word's damaged bytes are one label" {
+  expect labels_in("=?UTF-8?Q?a=81?=,=?UTF-8?Q?a=8D?=")
+    == [concat(["a\u{fffd}"]), concat(["a\u{fffd}"])]
+}
+
 table Piece | text: Str {
   letter    | "a"
   accented  | "é"
