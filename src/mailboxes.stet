@@ -32,11 +32,17 @@ pub spec fn start_of(mailboxes: [Mailbox], index: Int) -> Int {
   if 0 < index <= mailboxes.size { mailboxes[index - 1].end } else { 0 }
 }
 
-pub data Output { path: Path, may_replace: Bool }
+pub data Output { name: Text, path: Path, may_replace: Bool }
 
-pub table BadOutput | message: Str {
-  is_input          | "is one of the inputs"
-  exists            | "already exists (--force replaces it)"
+pub data BadOutput { name: Text, refusal: Refusal }
+
+pub table Refusal | message: Str {
+  is_input        | "is one of the inputs"
+  exists          | "already exists (--force replaces it)"
+}
+
+fn refused(output: Output, refusal: Refusal) -> BadOutput {
+  BadOutput { name: output.name, refusal }
 }
 
 // All the messages that have been read, in order.
@@ -126,10 +132,10 @@ pub fn check_output(output: Output, inputs: [Input]) {
   if not io.exists(output.path) { return }
   for input in inputs {
     is_input = io.is_same_file(input.path, output.path) catch e { fail unreadable(input, e) }
-    if is_input { fail BadOutput.is_input }
+    if is_input { fail refused(output, :is_input) }
   }
 
-  if not output.may_replace { fail BadOutput.exists }
+  if not output.may_replace { fail refused(output, :exists) }
 }
 
 // Saves the whole merged mailbox, or else leaves `output` as it was.

@@ -58,7 +58,7 @@ fn run(options: Options) {
   claim if succeeds { report.print returned _ and report.print.calls.size == 1 }
 
   inputs = options.inputs.map(file => Input { name: file.text(), path: file.path() })
-  output = Output { path: options.out.path(), may_replace: options.force }
+  output = Output { name: options.out.text(), path: options.out.path(), may_replace: options.force }
   mailboxes.check_output(output, inputs)
 
   survey = mailboxes.survey(inputs, options.gmail)
@@ -101,7 +101,7 @@ fn main() -> u8 {
   run(options) catch failure {
     return match failure {
       BadInput(bad) => report_error(exit_refused, "{bad.name}: {bad.reason}")
-      BadOutput(bad) => report_error(exit_refused, "{options.out.text()}: {bad.message}")
+      BadOutput(bad) => report_error(exit_refused, "{bad.name}: {bad.refusal.message}")
       io.Error(error) => report_error(exit_not_saved, "can't save {error.unquoted()}")
       ReportLost(lost) => {
         report_error(exit_report_lost, "the merge is saved, but not all its report: {lost.reason}")
