@@ -9,7 +9,7 @@ import ./fingerprint
 import ./flags { Flags }
 import ./header
 import ./identity
-import ./source { Input, Source, changed, unreadable }
+import ./source { BadInput, Input, Source, changed, unreadable }
 
 // An input that has been read once. Its messages are at `start..end` among those of all the inputs.
 pub data Mailbox { input: Input, start: Size, end: Size, digest: [u8; 32] }
@@ -38,6 +38,7 @@ pub data BadOutput { name: Text, refusal: Refusal }
 
 pub table Refusal | message: Str {
   is_input        | "is one of the inputs"
+  is_merged       | "is also the merged file"
   exists          | "already exists (--force replaces it)"
 }
 
@@ -138,8 +139,36 @@ pub fn check_output(output: Output, inputs: [Input]) {
   if not output.may_replace { fail refused(output, :exists) }
 }
 
+// Refuses the report's file as it would the merged one, or if the two are the same. A name that
+// can't be looked up is left for the report's own save to fail on, since that doesn't stop a merge.
+pub fn check_report(report: Output, merged: Output, inputs: [Input]) {
+  // Neither file has to exist yet, so it's their places that are compared.
+  is_merged = (io.is_within(report.path, merged.path)
+      and io.is_within(merged.path, report.path)) catch _ {
+    false
+  }
+
+  if is_merged { fail refused(report, :is_merged) }
+
+  check_output(report, inputs) catch e {
+    match e {
+      BadOutput(bad) => fail bad
+      // It exists, but couldn't be compared with an input.
+      BadInput(_) => if not report.may_replace { fail refused(report, :exists) }
+      io.Error(_) => {}
+    }
+  }
+}
+
+// The report's last check, once the merged file is saved. Only now does a link to that lead
+// anywhere.
+pub fn check_report_again(report: Output, merged: Output, survey: Survey) {
+  if io.is_same_file(report.path, merged.path) { fail refused(report, :is_merged) }
+  check_output(report, survey.mailboxes.map(mailbox => mailbox.input))
+}
+
 // Saves the whole merged mailbox, or else leaves `output` as it was.
-pub fn save_survivors(output: Output, survey: Survey, fates: [Fate]) {
+pub fn save_survivors(output: Output, survey: Survey, fates: [Fate], report: Output?) {
   require fates.size == survey.messages.size
 
   claim before io.save_with(path, _, _) { path == output.path }
@@ -154,8 +183,10 @@ pub fn save_survivors(output: Output, survey: Survey, fates: [Fate]) {
   io.save_with(output.path, add => {
     write_survivors(survey, fates, add)
 
-    // A large merge takes minutes, and the name may have been taken meanwhile.
-    check_output(output, survey.mailboxes.map(mailbox => mailbox.input))
+    // A large merge takes minutes, and either name may have been taken meanwhile.
+    inputs = survey.mailboxes.map(mailbox => mailbox.input)
+    if report is some(file) { check_report(file, output, inputs) }
+    check_output(output, inputs)
   })
 }
 

@@ -1,4 +1,4 @@
-// mboxmerge [--force] [--gmail] --out FILE MBOX...
+// mboxmerge [--force] [--gmail] [--report FILE] --out FILE MBOX...
 import cli
 import io
 import system
@@ -9,15 +9,18 @@ import ./source { BadInput, Input }
 
 // Merges mbox files into one, collapses duplicates, and lists the dropped copies.
 data Options {
-  out: cli.File,  // the merged mbox file to write
-  force: Bool,    // replace FILE if it exists
-  gmail: Bool,    // turn Gmail's labels into flags and keywords
-  inputs: Files,  // the mbox files to merge, with the preferred copies first
+  out: cli.File,      // the merged mbox file to write
+  report: cli.File?,  // save the whole report as FILE
+  force: Bool,        // replace either FILE if it exists
+  gmail: Bool,        // turn Gmail's labels into flags and keywords
+  inputs: Files,      // the mbox files to merge, with the preferred copies first
 }
 
 type Files = List<cli.File> where it.size > 0
 
-Options is cli.Cli { out as "-o --out FILE", inputs as "MBOX" }
+Options is cli.Cli {
+  out as "-o --out FILE", report as "--report FILE", inputs as "MBOX"
+}
 
 const exit_refused: u8 = 2
 const exit_not_saved: u8 = 3
@@ -25,10 +28,11 @@ const exit_report_lost: u8 = 101
 
 data ReportLost { reason: Text }
 
-// The only change to any file is the saving of the survivors, and only the report and --help print.
+// The only changes to any file are the two saves, and only the report and --help print.
 claim never uses files except [files.read, io.save_with]
-claim never uses io.save_with except [mailboxes.save_survivors]
+claim never uses io.save_with except [mailboxes.save_survivors, report.save]
 claim never uses mailboxes.save_survivors except [run]
+claim never uses report.save except [run]
 claim never uses report.print except [run]
 claim never uses Stdout except [report.print, cli.read, cli.report]
 
@@ -42,14 +46,14 @@ fn run(options: Options) {
   }
 
   // The merge goes to the file that's named, once that's been checked against every input.
-  claim before mailboxes.save_survivors(output, survey, _) {
+  claim before mailboxes.save_survivors(output, survey, _, _) {
     output.path == options.out.path()
       and output.may_replace == options.force
       and mailboxes.check_output(output, survey.mailboxes.map(it => it.input)) returned _
   }
 
   // The file and the report go by the same fates, which were decided for all that was surveyed.
-  claim before mailboxes.save_survivors(_, survey, fates) { was_decided(survey, fates) }
+  claim before mailboxes.save_survivors(_, survey, fates, _) { was_decided(survey, fates) }
   claim before report.print(survey, fates) {
     was_decided(survey, fates) and mailboxes.save_survivors returned _
   }
@@ -58,14 +62,32 @@ fn run(options: Options) {
   claim if succeeds { report.print returned _ and report.print.calls.size == 1 }
 
   inputs = options.inputs.map(file => Input { name: file.text(), path: file.path() })
-  output = Output { name: options.out.text(), path: options.out.path(), may_replace: options.force }
+  output = output_to(options.out, options.force)
+  report_file = options.report.map(file => output_to(file, options.force))
   mailboxes.check_output(output, inputs)
+  if report_file is some(file) { mailboxes.check_report(file, output, inputs) }
 
   survey = mailboxes.survey(inputs, options.gmail)
   fates = collapse.collapse(survey.messages)
-  mailboxes.save_survivors(output, survey, fates)
+  mailboxes.save_survivors(output, survey, fates, report_file)
+  if report_file is some(file) {
+    report.save(file, output, survey, fates) catch failure {
+      fail ReportLost {
+        reason: match failure {
+          BadInput(bad) => "{bad.reason}"
+          BadOutput(bad) => "{bad.name}: {bad.refusal.message}"
+          io.Error(error) => "{error.reason}"
+        },
+      }
+    }
+  }
+
   report.print(survey, fates) catch e { fail ReportLost { reason: "{e.reason}" } }
   if not options.gmail { warn_of_labels(survey) }
+}
+
+fn output_to(file: cli.File, may_replace: Bool) -> Output {
+  Output { name: file.text(), path: file.path(), may_replace }
 }
 
 fn warn_of_labels(survey: Survey) {

@@ -973,3 +973,92 @@ test "a merge that fails doesn't warn of labels" with scenarios {
     expect run_command("-o x/out a") == refusal(3, "can't save x/out: no such file or folder")
   })
 }
+
+// The second mailbox has a copy of each of the first one's messages, and one more.
+fn with_overlap(scene: fn()) {
+  with_mailboxes(
+    entry("Message-ID: <1@x>\n", "one\n") + entry("Subject: note\n", "no id\n"),
+    entry("Subject: note\n", "no id  \n")
+      + entry("Message-ID: <2@x>\n", "two\n")
+      + entry("Status: R\nMessage-ID: <1@x>\n", "one\n"),
+    scene,
+  )
+}
+
+const overlap_report = "b #1 merged into a #2 (output #2): same body\n"
+  + "b #3 merged into a #1 (output #1): same Message-ID <1@x>\n"
+  + "5 read, 3 written, 2 dropped\n"
+
+test "--report saves what the same merge prints without it" with scenarios {
+  with_overlap(() => {
+    expect run_command("--report r -o out a b").exit_code == 0
+    expect run_command("-o out2 a b") == CommandResult { stdout: overlap_report }
+    expect read_file("r") == overlap_report
+    expect read_file("out") == read_file("out2")
+  })
+}
+
+test "only --force replaces a report" with scenarios {
+  with_overlap(() => {
+    write_file("r", "old")
+    expect run_command("--report r -o out a b")
+      == refusal(2, "r: already exists (--force replaces it)")
+    expect read_file("r") == "old" and read_file("out") is none
+    expect run_command("--force --report r -o out a b").exit_code == 0
+    expect read_file("r") == overlap_report
+  })
+}
+
+test "a report never replaces an input or the merged file" with scenarios {
+  (x, y) = (entry("", "x\n"), entry("", "y\n"))
+  (option, had) = each(("", none), ("--force ", none), ("--force ", some("old")))
+  (name, why) = each(
+    ("a", "is one of the inputs"),
+    ("./b", "is one of the inputs"),
+    ("out", "is also the merged file"),
+    ("./out", "is also the merged file"),
+  )
+  with_mailboxes(x, y, () => {
+    if had is some(contents) { write_file("out", contents) }
+    expect run_command("{option}--report {name} -o out a b") == refusal(2, "{name}: {why}")
+    expect read_file("a") == x and read_file("b") == y and read_file("out") == had
+  })
+}
+
+test "a merge that fails leaves the report as it was, or absent" with scenarios {
+  had = each(none, some("old"))
+  with_mailboxes(takeout(1, "Inbox"), "Not mail.\n", () => {
+    if had is some(contents) { write_file("r", contents) }
+    expect run_command("--force --report r -o out a b") == refusal(2, "b: not an mbox file")
+    expect run_command("--force --report r -o b b") == refusal(2, "b: is one of the inputs")
+    expect run_command("--force --report r -o x/out a")
+      == refusal(3, "can't save x/out: no such file or folder")
+    expect read_file("r") == had and read_file("out") is none
+  })
+}
+
+fn report_lost(reason: Str) -> CommandResult {
+  refusal(101, "the merge is saved, but not all its report: {reason}")
+}
+
+test "if the report can't be saved, the merged file stays and nothing is printed" with scenarios {
+  (name, reason) = each(
+    ("nowhere/r", "no such file or folder"),
+    ("a/r", "it isn't a folder"),
+    ("out/r", "it isn't a folder"),
+  )
+  with_overlap(() => {
+    expect run_command("--report {name} -o out a b") == report_lost(reason)
+    expect run_command("-o out2 a b").exit_code == 0
+    expect read_file("out") == read_file("out2")
+  })
+}
+
+test "the warning about labels isn't saved with the report" with scenarios {
+  totals = "2 read, 2 written, 0 dropped\n"
+  with_mailboxes(takeout(1, "Inbox,Starred") + takeout(2, "Inbox,Unread,Trash"), "", () => {
+    expect run_command("--report r -o out a")
+      == CommandResult { stdout: totals, stderr: warning(2) }
+    expect read_file("r") == totals
+  })
+}

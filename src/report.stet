@@ -2,7 +2,7 @@
 import io
 import printf
 import ./collapse { Fate, Identity, survivor_count }
-import ./mailboxes { Survey, start_of }
+import ./mailboxes { Output, Survey, start_of }
 import ./tally { Tally }
 
 // A message's mailbox, by its index, and its number there, which starts at 1.
@@ -33,11 +33,23 @@ fn print_lines(survey: Survey, dropped: [Duplicate], counted: Str) {
     io.printed() == listing(survey, dropped) + counted + totals(survey.messages.size, dropped)
   }
 
-  io.with_stdout(add => {
-    for duplicate in dropped { add(line(survey, duplicate)) }
-    add(counted)
-    add(totals(survey.messages.size, dropped))
+  io.with_stdout(add => write_lines(survey, dropped, counted, add))
+}
+
+// Saves the whole report, or else leaves `file` as it was.
+pub fn save(file: Output, merged: Output, survey: Survey, fates: [Fate]) {
+  require fates.size == survey.messages.size
+
+  io.save_with(file.path, add => {
+    write_lines(survey, duplicates(survey, fates), counts(survey, fates), add)
+    mailboxes.check_report_again(file, merged, survey)
   })
+}
+
+fn write_lines(survey: Survey, dropped: [Duplicate], counted: Str, add: fn([u8]) fails io.Error) {
+  for duplicate in dropped { add(line(survey, duplicate)) }
+  add(counted)
+  add(totals(survey.messages.size, dropped))
 }
 
 spec fn listing(survey: Survey, dropped: [Duplicate]) -> [u8] {
