@@ -10,7 +10,7 @@ import ./source { BadInput, Input }
 // Merges mbox files into one, collapses duplicates, and lists the dropped copies.
 data Options {
   out: cli.File,      // the merged mbox file to write
-  report: cli.File?,  // save the whole report as FILE
+  report: cli.File?,  // save the whole report as FILE, and print only what needs a look
   force: Bool,        // replace either FILE if it exists
   gmail: Bool,        // turn Gmail's labels into flags and keywords
   inputs: Files,      // the mbox files to merge, with the preferred copies first
@@ -54,7 +54,7 @@ fn run(options: Options) {
 
   // The file and the report go by the same fates, which were decided for all that was surveyed.
   claim before mailboxes.save_survivors(_, survey, fates, _) { was_decided(survey, fates) }
-  claim before report.print(survey, fates) {
+  claim before report.print(survey, fates, _) {
     was_decided(survey, fates) and mailboxes.save_survivors returned _
   }
 
@@ -82,7 +82,10 @@ fn run(options: Options) {
     }
   }
 
-  report.print(survey, fates) catch e { fail ReportLost { reason: "{e.reason}" } }
+  report.print(survey, fates, is_saved: report_file is not none) catch e {
+    fail ReportLost { reason: "{e.reason}" }
+  }
+
   if not options.gmail { warn_of_labels(survey) }
 }
 

@@ -767,6 +767,7 @@ test "the output and the report match a plain model" (inputs: Mailboxes) with sc
   }
 
   var merged = "", listing = "", written = List<Sample>(), marks = List<Marks>(), different = 0
+  var to_look_at = ""
   for at, sample in samples {
     if written.find_where(it => it.is_same(sample)) is some(position) {
       first = samples.find_where(it => it.is_same(sample)) else panic("it's the same as itself")
@@ -776,7 +777,9 @@ test "the output and the report match a plain model" (inputs: Mailboxes) with sc
         different += 1
       }
 
-      listing += "{places[at]} merged into {places[first]} (output #{position + 1}): same {why}\n"
+      line = "{places[at]} merged into {places[first]} (output #{position + 1}): same {why}\n"
+      listing += line
+      if sample.wording != written[position].wording { to_look_at += line }
     } else {
       written.push(sample)
       copies = samples.filter(it => it.is_same(sample))
@@ -787,14 +790,18 @@ test "the output and the report match a plain model" (inputs: Mailboxes) with sc
 
   labeled = samples.count(it => it.labels is not none)
   stderr = if labeled > 0 and not merges_gmail { warning(labeled) } else { "" }
-  if merges_gmail { listing += counts_of(marks) }
-  listing += "{samples.size} read, {written.size} written, {samples.size - written.size} dropped"
-  listing += if different > 0 { " ({different} with a different body)\n" } else { "\n" }
+  var ending = if merges_gmail { counts_of(marks) } else { "" }
+  ending += "{samples.size} read, {written.size} written, {samples.size - written.size} dropped"
+  ending += if different > 0 { " ({different} with a different body)\n" } else { "\n" }
   with_files(files, () => {
     names = files.map(((name, _)) => name).join(" ")
     option = if merges_gmail { "--gmail " } else { "" }
-    expect run_command("{option}-o out {names}") == CommandResult { stdout: listing, stderr }
+    expect run_command("{option}-o out {names}")
+      == CommandResult { stdout: listing + ending, stderr }
     expect read_file("out") == merged
+    expect run_command("{option}--report r -o out2 {names}")
+      == CommandResult { stdout: to_look_at + ending, stderr }
+    expect read_file("out2") == merged and read_file("r") == listing + ending
     expect files.all(((name, contents)) => read_file(name) == contents)
   })
 }
@@ -991,10 +998,43 @@ const overlap_report = "b #1 merged into a #2 (output #2): same body\n"
 
 test "--report saves what the same merge prints without it" with scenarios {
   with_overlap(() => {
-    expect run_command("--report r -o out a b").exit_code == 0
+    expect run_command("--report r -o out a b")
+      == CommandResult { stdout: "5 read, 3 written, 2 dropped\n" }
     expect run_command("-o out2 a b") == CommandResult { stdout: overlap_report }
     expect read_file("r") == overlap_report
     expect read_file("out") == read_file("out2")
+  })
+}
+
+test "with --report, the only copies shown are those with a different body" with scenarios {
+  with_overlap(() => {
+    write_file(
+      "c",
+      entry("Message-ID: <2@x>\n", "two, with a footer\n")
+        + entry("Message-ID: <1@x>\n", "one\n")
+        + entry("Message-ID: <1@x>\n", "on\n"),
+    )
+
+    expect run_command("--report r -o out a b").exit_code == 0
+    expect run_command("--force --report r -o out a b c") == CommandResult {
+      stdout: "c #1 merged into b #2 (output #3): same Message-ID <2@x>, different body\n"
+        + "c #3 merged into a #1 (output #1): same Message-ID <1@x>, different body\n"
+        + "8 read, 3 written, 5 dropped (2 with a different body)\n",
+    }
+
+    expect read_file("r") == run_command("-o out2 a b c").stdout
+  })
+}
+
+test "with --report, the counts of keywords and flags are still shown" with scenarios {
+  a = local(1, "X-Keywords: work\n") + local(2)
+  b = takeout(1, "Inbox,Starred") + takeout(2, "Inbox,Unread,Trash").replace("text 2", "text 2!")
+  shown = "b #2 merged into a #2 (output #2): same Message-ID <2@x>, different body\n"
+    + "keyword Inbox: 2\nkeyword work: 1\nflags: 1 seen, 1 flagged, 0 draft, 0 deleted\n"
+    + "4 read, 2 written, 2 dropped (1 with a different body)\n"
+  with_mailboxes(a, b, () => {
+    expect run_command("--gmail --report r -o out a b") == CommandResult { stdout: shown }
+    expect read_file("r") == "b #1 merged into a #1 (output #1): same Message-ID <1@x>\n{shown}"
   })
 }
 

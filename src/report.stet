@@ -12,44 +12,54 @@ data Place { mailbox: Size, number: Size }
 data Duplicate { at: Size, place: Place, survivor: Place, output_number: Size, is_different: Bool }
 
 // Prints a line for each dropped copy, in the order of the input, and then the totals. If Gmail's
-// labels were merged, the survivors' keywords and flags are counted in between.
-pub fn print(survey: Survey, fates: [Fate]) {
+// labels were merged, the survivors' keywords and flags are counted in between. If the whole report
+// has been saved, only the copies with a different body are listed.
+pub fn print(survey: Survey, fates: [Fate], is_saved: Bool) {
   require fates.size == survey.messages.size
 
   claim if succeeds {
     any duplicates(surveyed, decided) returned dropped {
+      spec listed = if is_saved { dropped.filter(it => it.is_different) } else { dropped }
       identical(surveyed, survey)
         and identical(decided, fates)
         and io.printed()
-          == listing(survey, dropped) + counts(survey, fates) + totals(fates.size, dropped)
+          == listing(survey, listed) + counts(survey, fates) + totals(fates.size, dropped)
     }
   }
 
-  print_lines(survey, duplicates(survey, fates), counts(survey, fates))
+  var listed = duplicates(survey, fates)
+  summed = totals(fates.size, listed)
+  if is_saved { listed.retain(duplicate => duplicate.is_different) }
+  print_lines(survey, listed, counts(survey, fates), summed)
 }
 
-fn print_lines(survey: Survey, dropped: [Duplicate], counted: Str) {
-  claim if succeeds {
-    io.printed() == listing(survey, dropped) + counted + totals(survey.messages.size, dropped)
-  }
+fn print_lines(survey: Survey, listed: [Duplicate], counted: Str, summed: Str) {
+  claim if succeeds { io.printed() == listing(survey, listed) + counted + summed }
 
-  io.with_stdout(add => write_lines(survey, dropped, counted, add))
+  io.with_stdout(add => write_lines(survey, listed, counted, summed, add))
 }
 
 // Saves the whole report, or else leaves `file` as it was.
 pub fn save(file: Output, merged: Output, survey: Survey, fates: [Fate]) {
   require fates.size == survey.messages.size
 
+  dropped = duplicates(survey, fates)
   io.save_with(file.path, add => {
-    write_lines(survey, duplicates(survey, fates), counts(survey, fates), add)
+    write_lines(survey, dropped, counts(survey, fates), totals(fates.size, dropped), add)
     mailboxes.check_report_again(file, merged, survey)
   })
 }
 
-fn write_lines(survey: Survey, dropped: [Duplicate], counted: Str, add: fn([u8]) fails io.Error) {
-  for duplicate in dropped { add(line(survey, duplicate)) }
+fn write_lines(
+  survey: Survey,
+  listed: [Duplicate],
+  counted: Str,
+  summed: Str,
+  add: fn([u8]) fails io.Error,
+) {
+  for duplicate in listed { add(line(survey, duplicate)) }
   add(counted)
-  add(totals(survey.messages.size, dropped))
+  add(summed)
 }
 
 spec fn listing(survey: Survey, dropped: [Duplicate]) -> [u8] {
