@@ -1102,3 +1102,70 @@ test "the warning about labels isn't saved with the report" with scenarios {
     expect read_file("r") == totals
   })
 }
+
+// Runs a merge, and creates "r" just before its nth file operation. Returns the exit code, or none
+// if the report had been saved by then.
+fn exit_code_if_report_appears(operation: Int) -> Int? {
+  var exit_code: Int? = none
+  with_overlap(() => {
+    (result, has_appeared) = sim.pause_at_file_operation(
+      operation,
+      1m,
+      () => run_command("--report r -o out a b"),
+      _ => {
+        is_free = read_file("r") is none
+        if is_free { write_file("r", "new") }
+        is_free
+      },
+    )
+
+    if has_appeared != true { return }
+    exit_code = result.exit_code
+    if result.exit_code == 0 { return }
+
+    why = "r: already exists (--force replaces it)"
+    expect result == if read_file("out") is none { refusal(2, why) } else { report_lost(why) }
+    expect read_file("r") == "new"
+  })
+
+  exit_code
+}
+
+test "a file that takes the report's name is kept, until the last moment" with scenarios {
+  var codes = List<Int>()
+  while exit_code_if_report_appears(codes.size + 1) is some(code) { codes.push(code) }
+
+  // The last moment is the three operations that finish the report's save (see NOTES.md).
+  expect codes.count(code => code == 0) == 3
+
+  // Up to the merged file's own last moment, nothing is saved.
+  expect codes.count(code => code == 2) > codes.count(code => code == 101)
+  codes.dedup()
+  expect codes == [2, 101, 0]
+}
+
+test "whatever fails, a report is whole and is only saved after its merge" with scenarios {
+  had = each(none, some("old"))
+  with_overlap(() => {
+    expect run_command("-o whole a b").exit_code == 0
+    if had is some(contents) { write_file("r", contents) }
+    result = simulate(() => run_command("--force --report r -o out a b"))
+    is_merged = read_file("out") == read_file("whole")
+    expect is_merged or read_file("out") is none
+    expect read_file("r") == had or (is_merged and read_file("r") == overlap_report)
+    if result.exit_code == 0 { expect read_file("r") == overlap_report }
+  })
+}
+
+test "whatever fails, each of the two files is the old one or the whole new one" with scenarios {
+  with_overlap(() => {
+    if each(false, true) { write_file("r", "old") }
+    check_all_or_nothing("--force --report r -o out a b", ignored_files: [each("r", "out")])
+  })
+}
+
+test "two merges with one report act as if one ran after the other" with scenarios {
+  with_overlap(() => {
+    check_concurrent("--force --report r -o out a b", "--force --report r -o out2 b a")
+  })
+}

@@ -23,6 +23,11 @@ messages 0 300000 100000 300000 | cmp - many.mbox
 [ "$(grep -c 'merged into' report)" = 100000 ]
 [ "$(tail -n 1 report)" = '400000 read, 300000 written, 100000 dropped' ]
 
+"$PROGRAM" --report saved -o reported.mbox a.mbox b.mbox > shown
+cmp report saved
+tail -n 1 report | cmp - shown
+cmp many.mbox reported.mbox
+
 # A report that's cut short by its reader doesn't cut the merge short.
 { "$PROGRAM" -o unread.mbox a.mbox b.mbox || echo "$?" > code; } | head -n 1 > /dev/null
 [ "$(cat code)" = 141 ]

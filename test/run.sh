@@ -28,19 +28,53 @@ if [ -w /dev/full ]; then
   expect_exit 101 sh -c '"$PROGRAM" -o unreported.mbox a.mbox > /dev/full'
   expect_text err 'the merge is saved'
   cmp a.mbox unreported.mbox
+
+  expect_exit 101 sh -c '"$PROGRAM" --report unprinted -o unprinted.mbox a.mbox > /dev/full'
+  expect_text unprinted '1 read, 1 written, 0 dropped'
 fi
 
 expect_exit 2 "$PROGRAM" -o other.mbox missing
 expect_text err 'no such file or folder'
 
-ls -l merged.mbox > mode
-expect_text mode '-rw-------'
+mkdir reports
+expect_exit 0 "$PROGRAM" --report reports/r -o reported.mbox a.mbox b.mbox
+"$PROGRAM" --force -o reported.mbox a.mbox b.mbox | cmp - reports/r
+
+for file in merged.mbox reports/r; do
+  ls -l "$file" > mode
+  expect_text mode '-rw-------'
+done
 
 ln -s a.mbox symbolic
 ln a.mbox hard
 for link in symbolic hard; do
   expect_exit 2 "$PROGRAM" --force -o "$link" a.mbox
   expect_text err 'is one of the inputs'
+  expect_exit 2 "$PROGRAM" --force --report "$link" -o other.mbox a.mbox
+  expect_text err "$link: is one of the inputs"
+done
+
+ln -s . here
+ln -s merged.mbox alias
+for report in here/merged.mbox alias; do
+  expect_exit 2 "$PROGRAM" --force --report "$report" -o merged.mbox a.mbox
+  expect_text err "$report: is also the merged file"
+done
+
+# None of these can be saved, and the merge stays. The first leads to it, but only once it's saved.
+ln -s kept.mbox dangling
+ln -s loop loop
+for report in dangling loop nowhere/r a.mbox/r reports /dev/stdout; do
+  expect_exit 101 "$PROGRAM" --force --report "$report" -o kept.mbox a.mbox
+  expect_text err 'the merge is saved, but not all its report'
+  cmp /dev/null out
+  cmp a.mbox kept.mbox
+  rm kept.mbox
+done
+
+for report in dangling loop reports; do
+  expect_exit 2 "$PROGRAM" --report "$report" -o other.mbox a.mbox
+  expect_text err "$report: already exists"
 done
 
 mkfifo pipe
