@@ -163,6 +163,11 @@ pub fn check_report(report: Output, merged: Output, inputs: [Input]) {
 // The report's last check, once the merged file is saved. Only now does a link to that lead
 // anywhere.
 pub fn check_report_again(report: Output, merged: Output, survey: Survey) {
+  claim if succeeds {
+    io.is_same_file(report.path, merged.path) returned false
+      and check_output(report, survey.mailboxes.map(mailbox => mailbox.input)) returned _
+  }
+
   if io.is_same_file(report.path, merged.path) { fail refused(report, :is_merged) }
   check_output(report, survey.mailboxes.map(mailbox => mailbox.input))
 }

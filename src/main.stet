@@ -58,6 +58,21 @@ fn run(options: Options) {
     was_decided(survey, fates) and mailboxes.save_survivors returned _
   }
 
+  // A report is only saved after its merge, and to the file that's named.
+  claim before report.save(file, merged, survey, fates) {
+    was_decided(survey, fates)
+      and mailboxes.save_survivors returned _
+      and options.report is some(named)
+      and file.path == named.path()
+      and file.may_replace == options.force
+      and merged.path == options.out.path()
+  }
+
+  // Nothing is printed until the report that was asked for is saved, and only then is less printed.
+  claim before report.print(_, _, is_saved) {
+    is_saved == (options.report is not none) and if is_saved { report.save returned _ }
+  }
+
   claim mailboxes.survey.calls.size <= 1 and collapse.collapse.calls.size <= 1
   claim if succeeds { report.print returned _ and report.print.calls.size == 1 }
 

@@ -27,6 +27,17 @@ pub fn print(survey: Survey, fates: [Fate], is_saved: Bool) {
     }
   }
 
+  // A dropped copy whose body differs from its survivor's is never left out.
+  claim before print_lines(_, listed, _, _) {
+    every at, fate in fates {
+      if fate is :merged_into(first)
+          and first < fates.size
+          and survey.messages[at].fingerprint != survey.messages[first].fingerprint {
+        any duplicate in listed { duplicate.at == at and duplicate.is_different }
+      }
+    }
+  }
+
   var listed = duplicates(survey, fates)
   summed = totals(fates.size, listed)
   if is_saved { listed.retain(duplicate => duplicate.is_different) }
@@ -43,8 +54,29 @@ fn print_lines(survey: Survey, listed: [Duplicate], counted: Str, summed: Str) {
 pub fn save(file: Output, merged: Output, survey: Survey, fates: [Fate]) {
   require fates.size == survey.messages.size
 
+  claim before io.save_with(path, _, _) { path == file.path }
+
+  // It's written once, from just what `print` prints when there's no saved report.
+  claim before write_lines(described, listed, counted, summed, _) {
+    not write_lines called and any duplicates(surveyed, decided) returned dropped {
+      identical(surveyed, survey)
+        and identical(decided, fates)
+        and identical(described, survey)
+        and listed == dropped
+        and counted == counts(survey, fates)
+        and summed == totals(fates.size, dropped)
+    }
+  }
+
+  claim if succeeds { write_lines returned _ and io.save_with returned _ }
+
   dropped = duplicates(survey, fates)
   io.save_with(file.path, add => {
+    // The file is only replaced if this closure succeeds, and so only after its check.
+    claim if succeeds {
+      mailboxes.check_report_again(file, merged, survey) returned _
+    }
+
     write_lines(survey, dropped, counts(survey, fates), totals(fates.size, dropped), add)
     mailboxes.check_report_again(file, merged, survey)
   })
@@ -57,10 +89,32 @@ fn write_lines(
   summed: Str,
   add: fn([u8]) fails io.Error,
 ) {
-  for duplicate in listed { add(line(survey, duplicate)) }
-  add(counted)
-  add(summed)
+  // Each line is written once, in order, and nothing else is.
+  claim before write_text(text, _) {
+    spec at = write_text.calls.size
+    if at < listed.size {
+      text == line(survey, listed[at]).bytes
+    } else {
+      text == if at == listed.size { counted.bytes } else { summed.bytes }
+    }
+  }
+
+  claim if succeeds {
+    write_text.calls.size == listed.size + 2 and write_text never failed
+  }
+
+  for at, duplicate in listed {
+    invariant write_text.calls.size == at and write_text never failed
+
+    write_text(line(survey, duplicate), add)
+  }
+
+  write_text(counted, add)
+  write_text(summed, add)
 }
+
+// Every write has to go through here, since a claim can't name the calls of `add`.
+fn write_text(text: [u8], add: fn([u8]) fails io.Error) { add(text) }
 
 spec fn listing(survey: Survey, dropped: [Duplicate]) -> [u8] {
   dropped.flat_map(duplicate => line(survey, duplicate).bytes)
