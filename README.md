@@ -53,11 +53,23 @@ NOTES.md has the finer rules.
 
 | Exit code | Meaning |
 |-|-|
-| 0 | The merge is saved, and its report is printed. |
-| 2 | A wrong command line, an input that can't be read or that changed, or a refused output. Nothing is saved. |
+| 0 | The merge is saved, and its report is printed, and saved if you asked. |
+| 2 | A wrong command line, an input that can't be read or that changed, or a refused output or report file. Nothing is saved. |
 | 3 | The output couldn't be saved. |
-| 101 | The report couldn't be printed, though the merge is saved. A crash has this code too. |
+| 101 | The report couldn't be printed or saved, though the merge is saved. A crash has this code too. |
 | 141 | The merge is saved, but the report's reader stopped early, as `head` does. |
+
+## Saving the report
+`--report FILE` saves the whole report once the merged file is saved. FILE holds exactly what the merge
+would print without the option. The screen then shows only the "different body" lines, any counts of
+keywords and flags, and the totals. The "same body" lines are just in FILE, so look them over there.
+
+    tmp/mboxmerge --report merged.txt -o merged.mbox examples/laptop.mbox examples/backup.mbox
+
+Like the merged file, a new FILE can be read only by its owner, and is never left half written. An
+existing one is only replaced with `--force`, and never if it's an input or the merged file. A merge
+that fails leaves it as it was. If FILE can't be saved, the merged file stays, nothing is printed on
+standard output, and the exit code is 101. Warnings stay on standard error, and aren't saved.
 
 ## Gmail's labels
 A Gmail Takeout keeps each message's folders and state in an X-Gmail-Labels field. `--gmail` turns
@@ -127,7 +139,7 @@ the flags that it was given. No dropped copy is.
 This proof stops at the message that extra/mbox is given, and at the call that adds the result to the
 file. So the separator line, the quoting and the saving are only tested.
 
-**Reporting.** After the save, the report prints a line for each dropped copy, in order, then any
+**Reporting.** After the save, the whole report has a line for each dropped copy, in order, then any
 counts of keywords and flags, then the totals, and nothing else. Each line is made from that copy's
 place, its survivor's place and the survivor's number in the output. A copy is noted as different
 exactly when its body's fingerprint isn't its survivor's. The totals are made from the true number
@@ -135,9 +147,16 @@ read and the list of dropped copies. The counts are those of the flags that the 
 with, and have each of their keywords once, in byte order. Putting all these into words, printing the
 counts just with `--gmail`, and counting the different ones, are only tested.
 
-**Your files.** The only change that the program makes to any file is to save the output that you
-named. That doesn't begin until the system has said that there's no such file or, with `--force`, that
-it's none of the inputs. A merge that failed never exits with 0.
+Without `--report`, just that is printed. With it, the same lines are passed on to be saved, once each
+and in order. As for the merged file, this proof stops at the call that adds them to the file. Nothing
+is printed until that save has succeeded. Then the report is printed without the lines of the copies
+that aren't different, and no copy whose fingerprint differs from its survivor's is left out.
+
+**Your files.** The only changes that the program makes to any file are to save the output and the
+report that you named. The output's save doesn't begin until the system has said that there's no such
+file or, with `--force`, that it's none of the inputs. The report's doesn't begin until the output's
+has succeeded. It isn't allowed to finish until the system has said the same of its file, and that it
+isn't the merged file. A merge that failed never exits with 0.
 
 ## What's only tested
 Besides the parts that are named above:
@@ -147,10 +166,12 @@ Besides the parts that are named above:
 - That a survivor keeps its words and the rest of its header, and that a malformed one is repaired.
 - The whole file and report, against a plain model on up to six generated mailboxes, and that
   generated bodies come back from the file unchanged.
-- That a kill, a power loss or a failing disk leaves the old output or the whole new one.
+- That a kill, a power loss or a failing disk leaves the old output or the whole new one, and the same
+  for a saved report.
+- That a refused report file stops the merge before anything is saved, and that new files are private.
 
 ## What's checked on each run
 - That the second reading of each input has the same SHA-256 as the first. The fates go by position,
   so it's this check that ties them to the messages that are written.
-- That the output is still free to be written, just before it's saved.
-- That the program writes only its output, which the runtime enforces.
+- That the output and the report's file are still free to be written, just before each is saved.
+- That the program writes only those two files, which the runtime enforces.
