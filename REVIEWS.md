@@ -7,6 +7,8 @@ Three bugs, all on unusual input. None was found in `--report`.
 - Twelve merges of 16,000 messages against a separate model, with quoted, unquoted and Content-Length
   mailboxes, both line endings, `--gmail` and `--report`. Bodies, flags and reports were right.
 - 70,000 malformed mailboxes, each merged again with its own output. Nothing crashed or was refused.
+  About 900 changed a little the second time. The dozen or so that were read had garbled headers, and
+  aren't counted as bugs.
 - 24,000 pairs of nested multiparts in different encodings, line endings and trailing spaces (bug 3).
 - Thirty hostile shapes of 200,000 pieces, each in about a second or less, and 3 million messages
   in 17 s.
