@@ -106,57 +106,59 @@ warning on standard error says how many copies had the field. If you see it, mer
 again with the option.
 
 ## What's proved
-These hold for every merge that succeeds. That a merge does succeed is only tested.
+The rules under "Your files" hold for every run, and the others for every merge that succeeds. That a
+merge does succeed is only tested.
 
-**Reading.** Every file that's named is read, in order, until extra/mbox finds no more messages in it.
-Each message that's found is given a fate. Finding where a message starts and ends, keeping its
-sentences whole and undoing its quoting are only tested.
+**Reading.** Every file that's named is read to its end, in order, and no message that's found in it is
+skipped. Finding the messages is only tested: where each starts and ends, its sender and date, its
+sentences and its quoting. So it isn't proved that all of a file's text ends up in some message.
 
-**Deciding.** Given each message's Message-ID or fingerprint, and its flags, whose reading is only
-tested:
-- Each message is chosen to survive, or is merged into exactly one earlier survivor that's the same.
+**Deciding.** These rules go by each message's flags and its Message-ID or, if it has none, its body's
+fingerprint. Reading those from the message is only tested.
+- Each message either survives, or is merged into exactly one earlier survivor that's the same.
 - Just the first copy survives. Different Message-IDs are never collapsed, and nor is a message that
   has one with a message that has none.
-- A survivor is given exactly the flags and keywords that its copies have, and is deleted exactly
-  when they all are.
+- A survivor has exactly the flags and keywords that its copies have, apart from deleted. It's
+  deleted exactly when they all are.
 
-**Gmail's labels,** with `--gmail`. Given the labels in each of a copy's fields, whose finding,
-decoding and splitting are only tested:
-- Each label but the six gives the copy, and so its survivor, a keyword from which that label can be
-  got back. So two labels that differ once they're decoded never become one keyword. The exact
-  spelling is only tested.
-- A copy that has the field and no readable X-Mozilla-Status is deleted exactly when its first field
-  has `Trash`. Which X-Mozilla-Status is readable is only tested.
+**Gmail's labels,** with `--gmail`. Finding, decoding and splitting a copy's labels are only tested.
+- Each label apart from `Opened`, `Unread`, `Starred`, `Draft`, `Drafts` and `Trash` becomes a keyword
+  on the copy's survivor. Two labels that differ once they're decoded never become one keyword. The
+  keyword's exact spelling is only tested.
+- A copy that has X-Gmail-Labels and no readable X-Mozilla-Status is deleted exactly when its first
+  X-Gmail-Labels has `Trash`. Which X-Mozilla-Status is readable is only tested.
 
-**Writing.** The files are read again, and each survivor is passed on to be saved once, in order, with
-the flags that it was given. No dropped copy is.
-- Its Status, X-Status and X-Keywords fields show exactly those flags, and none of Thunderbird's
-  fields of flags is left. With `--gmail`, nor is any X-Gmail-Labels field.
-- What follows its first blank line is its old body, byte for byte. Finding where the old body began
-  is only tested.
-- It keeps its separator's sender, and its separator's date if that could be read.
+**Writing.** Each survivor is passed on to be saved once, in order, and no dropped copy is.
+- Its Status, X-Status and X-Keywords fields show exactly its flags and keywords. Thunderbird's fields
+  of flags are gone and, with `--gmail`, so is X-Gmail-Labels.
+- Its body is its first copy's, byte for byte. Finding where that body began is only tested.
+- It keeps the sender that was read from its separator, and the date if one could be read.
 
-This proof stops at the message that extra/mbox is given, and at the call that adds the result to the
-file. So the separator line, the quoting and the saving are only tested.
+Writing its separator line, and quoting its "From " lines, are only tested.
 
-**Reporting.** After the save, the whole report has a line for each dropped copy, in order, then any
-counts of keywords and flags, then the totals, and nothing else. Each line is made from that copy's
-place, its survivor's place and the survivor's number in the output. A copy is noted as different
-exactly when its body's fingerprint isn't its survivor's. The totals are made from the true number
-read and the list of dropped copies. The counts are those of the flags that the survivors are written
-with, and have each of their keywords once, in byte order. Putting all these into words, printing the
-counts just with `--gmail`, and counting the different ones, are only tested.
+**Reporting.** The report comes after the merged file is saved. It has a line for each dropped copy, in
+order, then any counts of keywords and flags, then the totals, and nothing else.
+- Each line is made from the right places for that copy and its survivor, and the survivor's right
+  number in the output.
+- A copy counts as different exactly when its body's fingerprint isn't its survivor's.
+- The totals are made from the true number read and the whole list of dropped copies.
+- The survivors' keywords and flags are counted correctly, with each keyword once, in byte order.
+- Without `--report`, the whole report is printed. With it, the same lines are passed on to be saved,
+  once each and in order, and nothing goes to standard output until they're saved. Then all of it is
+  printed except the lines of copies that aren't different.
 
-Without `--report`, just that is printed. With it, the same lines are passed on to be saved, once each
-and in order. As for the merged file, this proof stops at the call that adds them to the file. Nothing
-is printed until that save has succeeded. Then the report is printed without the lines of the copies
-that aren't different, and no copy whose fingerprint differs from its survivor's is left out.
+Putting all this into words is only tested, and that includes the words "different body". So are adding
+up the totals, and giving the counts just with `--gmail`.
 
-**Your files.** The only changes that the program makes to any file are to save the output and the
-report that you named. The output's save doesn't begin until the system has said that there's no such
-file or, with `--force`, that it's none of the inputs. The report's doesn't begin until the output's
-has succeeded. It isn't allowed to finish until the system has said the same of its file, and that it
-isn't the merged file. A merge that failed never exits with 0.
+**Your files.** The program changes files only by saving the output and the report that you named.
+- Before the output's save begins, it has checked that there's no such file or, with `--force`, that
+  it's none of the inputs.
+- The report's save begins only after the output's has succeeded. It can't finish without the same
+  check of its own file, and a check that it isn't the merged file.
+- A merge that failed never exits with 0.
+
+For both files, the saving itself is only tested. A save also deletes the hidden `.saving~` file that a
+stopped save to the same name left behind, even if you named that file as an input.
 
 ## What's only tested
 Besides the parts that are named above:
