@@ -77,3 +77,76 @@ These limits are as README.md or NOTES.md gives them, and earlier tickets accept
   words, with no warning.
 - A first copy that was cut short survives, and the whole one is dropped as "different body".
 - A German Takeout's unread and trashed mail comes out seen and not deleted.
+
+## 2027-01-07, at a425e7c
+Two more bugs, both in deciding which messages are the same. The code hasn't changed since the review
+above, so its three bugs still stand.
+
+### Tried on the built program
+- The 48 sample messages in Python's email tests, each against copies with other line endings,
+  trailing spaces or a Content-Length. Also quoted-printable as Perl and Python write it (bug 1),
+  uuencode without its trailing spaces, and odd ways of naming an encoding.
+- 16 pairs of Message-IDs, and some that Python had folded (bug 2). 23 forms of separator, 29 headers
+  of flags and 15 of Gmail's labels.
+- 60,000 malformed mailboxes with numbered words. Nothing crashed. Where no copy was dropped, every
+  word came out, apart from those in "From " lines and replaced fields. 255 changed in a second merge,
+  but none in its number of messages. The 25 that were read, from a shorter run, each had a message
+  whose first line starts with "From " or ">From ".
+- 903 runs with one file call made to fail, by `strace`, as denied, a disk error or a full disk. No
+  input changed, no file was left half written, and the exit code was 0 only if both files were saved.
+  If the last sync fails, the code is 3 though the output has been replaced.
+- 80,000 input files in 4 s, and one of 4.6 GB in 31 s and 9 MB, with the right bytes. A million
+  messages with Gmail's labels took 11 s and 885 MB. One message of 200 MB took 1 GB.
+
+### Bugs
+The commands use `S` as above. Remove `out` between merges.
+
+**1. Copies that differ only in line endings aren't the same, if quoted-printable lines end in `=0D`.**
+
+    printf "$S\nContent-Transfer-Encoding: quoted-printable\n\nDear Ann,=0D\nTotal: 5=0D\n\n" > lf
+    sed 's/$/\r/' lf > crlf
+    tmp/main -o out lf crlf
+
+- Right answer: `2 read, 1 written, 1 dropped`. The files differ only in their line endings, and
+  SPEC.md says that those are normalized.
+- What it did: `2 read, 2 written, 0 dropped`. With a shared Message-ID, the copy is wrongly marked
+  "different body", against rule 8. And `crlf` is dropped as "same body" after a plain message that has
+  a blank line between `Dear Ann,` and `Total: 5`.
+- This is ordinary mail: Perl's `encode_qp` writes it for any text with CR LF endings, such as a web
+  form's. A user meets it by merging a mailbox stored with LF and one stored with CR LF.
+
+**2. A Message-ID that's folded at a space is taken for a different ID.**
+
+    printf "$S\nMessage-ID: <order 1 23@x>\n\none\n\n" > a
+    printf "$S\nMessage-ID: <order 1\n 23@x>\n\none\n\n" > b
+    printf "$S\nMessage-ID: <order 123@x>\n\nanother\n\n" > c
+    tmp/main -o out a b
+    tmp/main -o out b c
+
+- Right answer: `a` and `b` collapse, and `b` and `c` don't. NOTES.md says that IDs are compared
+  without folding, and unfolding a field leaves its space (RFC 5322, 2.2.3).
+- What it did: the opposite. `a` and `b` are both written. `c` is dropped as "same Message-ID
+  <order 123@x>, different body", so `another` isn't in `out`.
+- It's rare, since an ID shouldn't have a space. But Python's `as_bytes` does fold a long one like
+  this, and that copy then stays as a duplicate. The loss of `c` takes a coincidence as well. A
+  sender's ID may also be folded where it had no space, and those copies do collapse today.
+- A comment with an escaped bracket also hides an ID: `<1@x> (added by relay :-\))` doesn't collapse
+  with `<1@x>`, though NOTES.md says that comments don't count.
+
+### Gaps for the owner to decide
+Each was tried, and could hurt a user.
+- **Should a Content-Length be believed if it takes in a whole message?** It is, as NOTES.md says. In
+  three mailboxes of 20,000 messages, stored with LF but with lengths counted for CR LF, one length
+  ended at a later separator by chance. The message in between became quoted text in the one before
+  it. The only sign was `19999 read`, and README.md doesn't warn of this.
+- **Should a Content-Length mean that a body isn't quoted?** Some mailboxes both quote and give
+  lengths. Two copies stored with the same `>From here on`, one with the field and one without, count as
+  different bodies. The one with the field is written with `>>From here on`.
+- **Should one NUL make text binary?** A quoted-printable text that ends in `=00` doesn't collapse
+  with its own copy in CR LF.
+- **Should `From` alone start a message?** `From ` does, but not once an editor has trimmed its space.
+  That message then joins the one before it, with no warning.
+- **Should a status in another script be kept as a word?** `Status: 处理中` and `Status: 5.1.1` give no
+  flags and are removed, since only ASCII letters make a word.
+- **Should labels after a stray line be warned of?** If the header ends before its X-Gmail-Labels, as
+  NOTES.md allows, `--gmail` leaves that copy's labels in its body and says nothing.
