@@ -1,9 +1,7 @@
 # Notes
 
 ## Open questions
-- What if `--force --report FILE` names an input, or the output? The ticket says that any file of that
-  name is replaced, but that would destroy mail, against rules 1 and 7. So it's refused, with or
-  without `--force`: the exit code is 2, and nothing is saved.
+None.
 
 ## Rules that must always hold
 1. No message goes missing: each one is written, or is listed as a duplicate of exactly one written
