@@ -462,6 +462,19 @@ test "nothing is written unless every input can be read" with scenarios {
   })
 }
 
+fn expect_refused_for_crs(mailbox: Str) {
+  with_mailboxes(mailbox, "", () => {
+    expect run_command("-o out a") == refusal(2, "a: has messages whose lines end in CR alone")
+    expect read_file("out") is none
+  })
+}
+
+test "a message whose separator ends in CR alone is refused, wherever it is" with scenarios {
+  (one, three) = (entry("Message-ID: <1@x>\n", "one\n"), entry("Message-ID: <3@x>\n", "three\n"))
+  in_crs = entry("Message-ID: <2@x>\n", "only here\n").replace("\n", "\r")
+  expect_refused_for_crs(each(one + in_crs + three, one + in_crs, in_crs + three, in_crs))
+}
+
 test "an output that can't be saved is reported" with scenarios {
   with_mailboxes("", "", () => {
     expect run_command("-o x/out a") == refusal(3, "can't save x/out: no such file or folder")
