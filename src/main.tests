@@ -226,6 +226,9 @@ table Stamp | text: Str {
   usual     | "ann@example.com Thu Jan  1 00:00:01 2015"
   no_day    | "ann@example.com 3 May 2024 10:30:00"
   bare      | "root"
+  dash      | "-"
+  address   | "bob@example.com"
+  empty     | ""
 }
 
 // A wrong length ends just before the letter's last sentence.
@@ -473,6 +476,70 @@ test "a message whose separator ends in CR alone is refused, wherever it is" wit
   (one, three) = (entry("Message-ID: <1@x>\n", "one\n"), entry("Message-ID: <3@x>\n", "three\n"))
   in_crs = entry("Message-ID: <2@x>\n", "only here\n").replace("\n", "\r")
   expect_refused_for_crs(each(one + in_crs + three, one + in_crs, in_crs + three, in_crs))
+}
+
+table Ending | text: Str {
+  lf         | "\n"
+  crlf       | "\r\n"
+  cr         | "\r"
+}
+
+data Filed { stamp: Stamp, lines: List<Prose>, has_length: Bool, ending: Ending }
+
+test "a mailbox is refused if any message's lines end in CR, and else they all come out" (
+  all: List<Filed>,
+) with scenarios {
+  var file = each("", "\n\r\n"), expected = List<Text>()
+  for at, filed in all {
+    ending = filed.ending.text
+    body = "{filed.lines.map(it => it.text).join("")}Bye\n".replace("\n", ending)
+    length = if filed.has_length { "Content-Length: {body.size}{ending}" } else { "" }
+    id = "Message-ID: <{at}>{ending}"
+
+    // An ordinary file can't start with "From root".
+    stamp = if at == 0 and filed.ending != :cr { Stamp.usual } else { filed.stamp }
+    file += "From {stamp.text}{ending}{id}{length}{ending}{body}{ending}"
+    expected.push("{id}{ending}{body}")
+  }
+
+  if all.any(filed => filed.ending == :cr) { return expect_refused_for_crs(file) }
+  with_mailboxes(file, "", () => {
+    expect run_command("-o out a").exit_code == 0
+    written = mbox.parse(read_file_bytes("out") else panic("it was saved"))
+    expect written.map(message => message.bytes.utf8_lossy()) == expected
+  })
+}
+
+test "a From line with no header after its CR is refused if it looks like a separator"
+    with scenarios {
+  line = each(separator.trim(), "From -", "From bob@example.com", "From ")
+  rest = each("\r\rx\r", "\r x\n", "\rx\nSubject: b\n\ny\n")
+  expect_refused_for_crs("{separator}\none\n{each("", "\n")}{line}{rest}")
+}
+
+test "a separator may have white space after a CR" with scenarios {
+  (one, ending) = (entry("Subject: a\n", "one\n"), each("\r\r\n", "\r \t\n", "\r \r\n"))
+  two = "Subject: b\n\ntwo\n\n"
+  expect_merged(
+    one.replace("2015\n", "2015{ending}").repeat(2) + "From root{ending}{two}",
+    "",
+    "{one}From root Thu Jan  1 00:00:00 1970\n{two}",
+  )
+}
+
+test "lone CRs that end no separator stay in their body" with scenarios {
+  in_crs = entry("Subject: b\n", "two\n").replace("\n", "\r")
+  (text, has_length) = each(
+    ("\nFrom 10:30 on 3 May 2024 we are shut.\rRegards", false),
+    ("\nFrom - to -\r\rSubject: b", false),
+    ("\nFrom root\rNote: b", false),
+    ("From root\rSubject: b", false),
+    ("x\r\r{in_crs}", false),
+    ("\n{in_crs}", true),
+  )
+  body = "one\n{text}\n"
+  length = if has_length { "Content-Length: {body.size}\n" } else { "" }
+  expect_merged(entry(length, body), "", entry("", quoted(body).utf8_lossy()))
 }
 
 test "an output that can't be saved is reported" with scenarios {
