@@ -25,6 +25,7 @@ None.
 15. The saved report is, byte for byte, what the same merge prints without `--report`.
 16. Every dropped copy with a different body is shown on standard output, even with `--report`.
 17. A merge that fails leaves the report's file as it was, or absent.
+18. A merge never succeeds with messages left out because their lines end in CR.
 
 ## Other rules
 - Messages with no Message-ID collapse by body alone, even if it's empty. The first copy survives
@@ -69,7 +70,8 @@ None.
   percent-encoded.
 - A malformed header is repaired so that its body stays the same. It gets its blank line, and a line
   that isn't a field is indented, or is named X-Stray-Line if there's no field for it to continue. A
-  byte-order mark at its start is removed. If a message's lines end in CR alone, its header's get LF.
+  byte-order mark at its start is removed. If a message's lines end in CR alone, after a separator
+  that ends in LF, its header's get LF.
 - A line that isn't a field may be the start of a body that has no blank line before it. But the
   header goes on to the first blank line if it would otherwise miss its Message-ID, From, Subject,
   X-Status or flags. It doesn't go on for X-Gmail-Labels, since that would change the body.
@@ -81,6 +83,9 @@ None.
   between a blank line and a header that has a Message-ID, From or Subject, and can't start a file.
   Just before or after such a line, a Content-Length doesn't keep a separator of the usual kind inside
   a body.
+- A file is refused for its CRs if a separator has more than white space between a CR and the next
+  LF. That includes a "From " line, at the file's start or after an LF, that would start a message if
+  the lone CRs up to its LF were LFs. Other lone CRs stay in their message.
 - A file's first line is never a sentence, and blank lines before it don't count. A Content-Length
   that ends at a sentence isn't believed. If a message has no fields and starts with a sentence,
   quoted or not, that starts its body.

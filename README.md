@@ -28,6 +28,9 @@ Name your most trusted file first. An existing output is only replaced with `--f
 it's an input. Name each file by itself, and don't join them with `cat`, which can hide one message
 inside another.
 
+A file is refused if it has a message whose separator line ends in CR alone, as an old Mac's do. Convert
+that mailbox's line endings to LF first.
+
 A Status or X-Status field holds a sender's word, and no flags, if its value has more than four ASCII
 letters, or more than one in lower case. A survivor keeps its first copy's words where they were, as
 in `X-Original-X-Status: Delivered`. But a short word in capitals is still read as flags, so
@@ -54,7 +57,7 @@ NOTES.md has the finer rules.
 | Exit code | Meaning |
 |-|-|
 | 0 | The merge is saved, and its report is printed, and saved if you asked. |
-| 2 | A wrong command line, an input that can't be read or that changed, or a refused output or report file. Nothing is saved. |
+| 2 | A wrong command line, an input that can't be read or that changed, or a refused input, output or report file. Nothing is saved. |
 | 3 | The output couldn't be saved. |
 | 101 | The report couldn't be printed or saved, though the merge is saved. A crash has this code too. |
 | 141 | The merge is saved, but the report's reader stopped early, as `head` does. |
@@ -163,6 +166,7 @@ stopped save to the same name left behind, even if you named that file as an inp
 ## What's only tested
 Besides the parts that are named above:
 - That a fingerprint, which is a SHA-256, ignores what it should and nothing else.
+- That a file is refused if a separator in it ends in CR alone.
 - That a word gives no flags, and that Thunderbird decides whether its copy is deleted.
 - That a copy is seen, flagged or a draft as its labels say, and the warning about unmerged labels.
 - That a survivor keeps its words and the rest of its header, and that a malformed one is repaired.

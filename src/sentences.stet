@@ -4,7 +4,7 @@
 import extra/mime
 
 // `text` has to include the rest of its first paragraph.
-fn starts_with_sentence(text: [u8]) -> Bool {
+pub fn starts_with_sentence(text: [u8]) -> Bool {
   (own, after) = (text.strip_prefix("From ") else return false).cut('\n')
   if own.words().any(is_weekday) or own.words().count() < 2 { return false }
   for line in (after else []).split('\n') {

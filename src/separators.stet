@@ -1,5 +1,6 @@
 // Finds the separators that extra/mbox takes for body, such as "From root". The message after one
 // would be joined to the message before it, and be dropped with that one if it's a duplicate.
+// Nor does extra/mbox end a separator at a lone CR, so it would lose the message after that.
 import extra/mbox
 import extra/mime
 import ./header
@@ -7,31 +8,76 @@ import ./sentences
 
 pub type Messages = List<mbox.Message> where it.size > 0
 
+pub data CrLineEndings {}
+
+const line_breaks = ascii_set("\r\n")
+
 // Returns the messages in `stored`, which is the part of a file that extra/mbox read as `found`,
 // with its sentences hidden. They're hidden from this search too, and then put back.
 pub fn split(stored: [u8], take found: mbox.Message) -> Messages {
   original = stored.trim_start()
+  if runs_past_cr(original) { fail CrLineEndings {} }
   if not original.contains("\nFrom ") { return [found] }
 
   var hidden = copy original
   sentences.hide(edit hidden)
-  if next_separator(hidden) is none {
-    sentences.put_back(edit found.bytes, original)
-    return [found]
-  }
+  if next_separator(hidden) is none { return [finished(found, hidden, original)] }
 
   var messages = List<mbox.Message>(), at = 0
   while at < hidden.size {
     end = if next_separator(hidden[at..]) is some(size) { at + size } else { hidden.size }
-    var message = parse_entry(hidden[at..end])
-    sentences.put_back(edit message.bytes, original[at..end])
-    messages.push(message)
+    messages.push(finished(parse_entry(hidden[at..end]), hidden[at..end], original[at..end]))
     at = end
   }
 
   messages[0].sender = found.sender
   messages[0].received_at = found.received_at
   messages
+}
+
+// `message` was read from `hidden`, which is `entry` with its sentences hidden.
+fn finished(take message: mbox.Message, hidden: [u8], entry: [u8]) -> mbox.Message {
+  if runs_past_cr(entry) { fail CrLineEndings {} }
+
+  length_end = end_by_length(hidden) else 0
+  if from_lines(entry).any(at => at >= length_end and is_cr_separator(entry, at)) {
+    fail CrLineEndings {}
+  }
+
+  sentences.put_back(edit message.bytes, entry)
+  message
+}
+
+// Returns where each "From " line starts, apart from the first line.
+fn from_lines(entry: [u8]) -> List<Size> {
+  var starts = List<Size>(), at: Size = 0
+  while entry[at..].find_bytes("\nFrom ") is some(offset) {
+    at += offset + 1
+    starts.push(at)
+  }
+
+  starts
+}
+
+// Whether `text` starts with a "From " line that has more than white space between a CR and its LF.
+pub fn runs_past_cr(text: [u8]) -> Bool {
+  text.starts_with("From ")
+    and text.cut('\n').0.cut('\r') is (_, some(after))
+    and not after.trim().is_empty()
+}
+
+// Whether the "From " line at `at` ends in a lone CR, and would start a message if CRs were LFs.
+fn is_cr_separator(entry: [u8], at: Size) -> Bool {
+  if not runs_past_cr(entry[at..]) { return false }
+  lines = header.without_lone_crs(entry[at..].cut('\n').0)
+  if sentences.starts_with_sentence(lines) { return false }
+  starts_with_usual(lines) or (follows_blank(entry, at) and heads_mail(lines))
+}
+
+// Whether the first line of `text` has a form that extra/mbox takes for a separator.
+fn starts_with_usual(text: [u8]) -> Bool {
+  line = text[..text.find_in(line_breaks) else text.size]
+  (not mbox.parse(line).is_empty()) catch _ { false }
 }
 
 // Reads one message, whose separator may have any form. Its first word is taken for the sender.
@@ -48,16 +94,20 @@ fn next_separator(stored: [u8]) -> Size? {
   var at = end_by_length(stored) else 0
   while stored[at..].find_bytes("From ") is some(offset) {
     at += offset
-    follows_blank = stored[..at].ends_with("\n\n") or stored[..at].ends_with("\n\r\n")
-    if follows_blank and is_mail(stored[at..].cut('\n').1 else []) { return at }
+    if follows_blank(stored, at) and heads_mail(stored[at..]) { return at }
     at += "From ".size
   }
 
   none
 }
 
-fn is_mail(text: [u8]) -> Bool {
-  headers = mime.Headers.parse(text)
+fn follows_blank(stored: [u8], at: Size) -> Bool {
+  stored[..at].ends_with("\n\n") or stored[..at].ends_with("\n\r\n")
+}
+
+// Whether a message's header comes after the first line of `text`.
+fn heads_mail(text: [u8]) -> Bool {
+  headers = mime.Headers.parse(text.cut('\n').1 else [])
   ["Message-ID", "From", "Subject"].any(name => headers.get(name) is not none)
 }
 
