@@ -1145,6 +1145,20 @@ test "a report never replaces an input or the merged file" with scenarios {
   })
 }
 
+test "a mailbox that's named in the report's place isn't replaced" with scenarios {
+  two = entry("Message-ID: <2@x>\n", "two\n")
+  a = entry("Message-ID: <1@x>\n", "one\n") + two
+  with_mailboxes(a, two, () => {
+    expect run_command("--force -o out --report a b") == refusal(2, "a: looks like a mailbox")
+    expect run_command("-o out --report a b")
+      == refusal(2, "a: already exists (--force replaces it)")
+    expect run_command("-o out a b") == CommandResult {
+      stdout: "b #1 merged into a #2 (output #2): same Message-ID <2@x>\n"
+        + "3 read, 2 written, 1 dropped\n",
+    }
+  })
+}
+
 test "a merge that fails leaves the report as it was, or absent" with scenarios {
   had = each(none, some("old"))
   with_mailboxes(takeout(1, "Inbox"), "Not mail.\n", () => {
