@@ -1,10 +1,11 @@
 // These tests run the real main on a simulated machine.
 import codec
+import file_details
 import sim
 import extra/mbox
 import server/scenarios {
   CommandResult, check_all_or_nothing, check_concurrent, read_file, read_file_bytes, run_command,
-  write_file,
+  main_host, write_file,
 }
 
 const separator = "From ann@example.com Thu Jan  1 00:00:01 2015\n"
@@ -1159,6 +1160,48 @@ test "a mailbox that's named in the report's place isn't replaced" with scenario
   })
 }
 
+table Opening | text: Str {
+  lf          | "\n"
+  cr          | "\r"
+  space       | " "
+  tab         | "\t"
+  from        | "From "
+  field       | "From: ann"
+  word        | "word"
+  message     | "From ann@example.com Thu Jan  1 00:00:01 2015\n\nhi\n"
+}
+
+test "a report replaces any file but one that starts like a mailbox or can be merged" (
+  pieces: List<Opening>,
+) with scenarios {
+  // The longer start puts the end of the first chunk that's read inside "From ".
+  had = "\n".repeat(each(0, 4094)) + pieces.map(it => it.text).join("")
+  in_lfs = had.replace("\r", "\n")
+  first_line = in_lfs.lines().first_where(line => not line.is_blank()) else ""
+  with_files([("a", ""), ("r", had), ("in_lfs", in_lfs)], () => {
+    has_mail = run_command("-o own in_lfs").exit_code == 0 and read_file("own") != ""
+    result = run_command("--force --report r -o out a")
+    if has_mail or first_line.starts_with("From ") {
+      expect result == refusal(2, "r: looks like a mailbox")
+      expect read_file("r") == had and read_file("out") is none
+    } else {
+      expect result.exit_code == 0 and read_file("r") == "0 read, 0 written, 0 dropped\n"
+    }
+  })
+}
+
+test "a report doesn't replace a file that can't be read" with scenarios {
+  with_files([("a", ""), ("r", "old")], () => {
+    main_host().edit_disk(disk => {
+      with Fs, Disk, FileInfo, FileControl = edit disk { file_details.chmod("r", 0o200) }
+    })
+
+    expect run_command("--force --report r -o out a")
+      == refusal(2, "r: can't be read, and may be a mailbox")
+    expect read_file("r") == "old" and read_file("out") is none
+  })
+}
+
 test "a merge that fails leaves the report as it was, or absent" with scenarios {
   had = each(none, some("old"))
   with_mailboxes(takeout(1, "Inbox"), "Not mail.\n", () => {
@@ -1197,18 +1240,18 @@ test "the warning about labels isn't saved with the report" with scenarios {
   })
 }
 
-// Runs a merge, and creates "r" just before its nth file operation. Returns the exit code, or none
-// if the report had been saved by then.
-fn exit_code_if_report_appears(operation: Int) -> Int? {
+// Runs a merge, and creates "r" as a mailbox just before its nth file operation. Returns the exit
+// code, or none if the report had been saved by then.
+fn exit_code_if_report_appears(operation: Int, option: Str, why: Str) -> Int? {
   var exit_code: Int? = none
   with_overlap(() => {
     (result, has_appeared) = sim.pause_at_file_operation(
       operation,
       1m,
-      () => run_command("--report r -o out a b"),
+      () => run_command("{option}--report r -o out a b"),
       _ => {
         is_free = read_file("r") is none
-        if is_free { write_file("r", "new") }
+        if is_free { write_file("r", separator) }
         is_free
       },
     )
@@ -1217,17 +1260,18 @@ fn exit_code_if_report_appears(operation: Int) -> Int? {
     exit_code = result.exit_code
     if result.exit_code == 0 { return }
 
-    why = "r: already exists (--force replaces it)"
     expect result == if read_file("out") is none { refusal(2, why) } else { report_lost(why) }
-    expect read_file("r") == "new"
+    expect read_file("r") == separator
   })
 
   exit_code
 }
 
 test "a file that takes the report's name is kept, until the last moment" with scenarios {
+  (option, why) =
+    each(("", "r: already exists (--force replaces it)"), ("--force ", "r: looks like a mailbox"))
   var codes = List<Int>()
-  while exit_code_if_report_appears(codes.size + 1) is some(code) { codes.push(code) }
+  while exit_code_if_report_appears(codes.size + 1, option, why) is some(code) { codes.push(code) }
 
   // The last moment is the three operations that finish the report's save (see NOTES.md).
   expect codes.count(code => code == 0) == 3
