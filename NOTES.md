@@ -26,6 +26,7 @@ None.
 16. Every dropped copy with a different body is shown on standard output, even with `--report`.
 17. A merge that fails leaves the report's file as it was, or absent.
 18. A merge never succeeds with messages left out because their lines end in CR.
+19. No report replaces a mailbox.
 
 ## Other rules
 - Messages with no Message-ID collapse by body alone, even if it's empty. The first copy survives
@@ -100,6 +101,8 @@ None.
 - The report's name is checked at those two times too, and again just before the report is saved. By
   then the merge is saved, so a refusal has exit code 101. That's also when a report is found to be
   the output, if that only shows once the output exists, as with a link to it.
+- In telling whether a report's file is a mailbox, a lone CR ends a line. An indented first line counts
+  too if it's a separator of the usual kind, since such a file can be merged.
 - The report is saved before anything is printed, so it's whole even if standard output fails.
 - A merge that's stopped by Ctrl-C or a kill may leave a hidden `.saving~` file beside the output or
   the report. The next save to that name removes it. If it's stopped between the two saves, the merged

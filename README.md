@@ -74,6 +74,10 @@ existing one is only replaced with `--force`, and never if it's an input or the 
 that fails leaves it as it was. If FILE can't be saved, the merged file stays, nothing is printed on
 standard output, and the exit code is 101. Warnings stay on standard error, and aren't saved.
 
+In case you forgot FILE, even `--force` doesn't replace a file that looks like a mailbox, which is one
+whose first line that isn't blank starts with "From ". So an old report that starts with "From " is
+refused as well. So is a file that can't be read to find out.
+
 ## Gmail's labels
 A Gmail Takeout keeps each message's folders and state in an X-Gmail-Labels field. `--gmail` turns
 these into flags and keywords, which combine across copies as others do, and removes the field from
@@ -157,7 +161,8 @@ up the totals, and giving the counts just with `--gmail`.
 - Before the output's save begins, it has checked that there's no such file or, with `--force`, that
   it's none of the inputs.
 - The report's save begins only after the output's has succeeded. It can't finish without the same
-  check of its own file, and a check that it isn't the merged file.
+  check of its own file, and checks that it isn't the merged file and doesn't look like a mailbox.
+  Telling what looks like one is only tested.
 - A merge that failed never exits with 0.
 
 For both files, the saving itself is only tested. A save also deletes the hidden `.saving~` file that a

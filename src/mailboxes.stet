@@ -40,6 +40,8 @@ pub table Refusal | message: Str {
   is_input        | "is one of the inputs"
   is_merged       | "is also the merged file"
   exists          | "already exists (--force replaces it)"
+  is_mailbox      | "looks like a mailbox"
+  may_be_mailbox  | "can't be read, and may be a mailbox"
 }
 
 fn refused(output: Output, refusal: Refusal) -> BadOutput {
@@ -139,8 +141,9 @@ pub fn check_output(output: Output, inputs: [Input]) {
   if not output.may_replace { fail refused(output, :exists) }
 }
 
-// Refuses the report's file as it would the merged one, or if the two are the same. A name that
-// can't be looked up is left for the report's own save to fail on, since that doesn't stop a merge.
+// Refuses the report's file as it would the merged one, if the two are the same, or if it's a
+// mailbox. A name that can't be looked up is left for the report's own save to fail on, since that
+// doesn't stop a merge.
 pub fn check_report(report: Output, merged: Output, inputs: [Input]) {
   // Neither file has to exist yet, so it's their places that are compared.
   is_merged = (io.is_within(report.path, merged.path)
@@ -155,9 +158,20 @@ pub fn check_report(report: Output, merged: Output, inputs: [Input]) {
       BadOutput(bad) => fail bad
       // It exists, but couldn't be compared with an input.
       BadInput(_) => if not report.may_replace { fail refused(report, :exists) }
-      io.Error(_) => {}
+      io.Error(_) => return
     }
   }
+
+  if report.may_replace { check_not_mailbox(report) }
+}
+
+// If FILE was forgotten, as in `--force --report *.mbox`, the report is named after a mailbox.
+fn check_not_mailbox(report: Output) {
+  is_mailbox = source.looks_like_mailbox(report.path) catch _ {
+    fail refused(report, :may_be_mailbox)
+  }
+
+  if is_mailbox { fail refused(report, :is_mailbox) }
 }
 
 // The report's last check, once the merged file is saved. Only now does a link to that lead
@@ -168,8 +182,14 @@ pub fn check_report_again(report: Output, merged: Output, survey: Survey) {
       and check_output(report, survey.mailboxes.map(mailbox => mailbox.input)) returned _
   }
 
+  // No report replaces a mailbox.
+  claim if succeeds {
+    io.exists(report.path) returned false or source.looks_like_mailbox(report.path) returned false
+  }
+
   if io.is_same_file(report.path, merged.path) { fail refused(report, :is_merged) }
   check_output(report, survey.mailboxes.map(mailbox => mailbox.input))
+  if report.may_replace { check_not_mailbox(report) }
 }
 
 // Saves the whole merged mailbox, or else leaves `output` as it was.

@@ -75,7 +75,7 @@ fn is_cr_separator(entry: [u8], at: Size) -> Bool {
 }
 
 // Whether the first line of `text` has a form that extra/mbox takes for a separator.
-fn starts_with_usual(text: [u8]) -> Bool {
+pub fn starts_with_usual(text: [u8]) -> Bool {
   line = text[..text.find_in(line_breaks) else text.size]
   (not mbox.parse(line).is_empty()) catch _ { false }
 }

@@ -61,6 +61,11 @@ for report in here/merged.mbox alias; do
   expect_text err "$report: is also the merged file"
 done
 
+for report in merged.mbox alias; do
+  expect_exit 2 "$PROGRAM" --force --report "$report" -o other.mbox a.mbox
+  expect_text err "$report: looks like a mailbox"
+done
+
 # None of these can be saved, and the merge stays. The first leads to it, but only once it's saved.
 ln -s kept.mbox dangling
 ln -s loop loop
