@@ -563,6 +563,27 @@ test "only --force replaces a file, and never an input" with scenarios {
   })
 }
 
+const leftover = ".out.19f79b1921bbcfff.saving~"
+
+fn would_remove(input: Str, output: Str, hidden: Str) -> CommandResult {
+  refusal(2, "{input}: saving {output} would remove {hidden} (rename it first)")
+}
+
+test "what a killed merge left behind isn't removed if it's an input" with scenarios {
+  (one, two) = (entry("Message-ID: <1@x>\n", "one\n"), entry("Message-ID: <2@x>\n", "two\n"))
+  with_files([(leftover, one), ("b", two)], () => {
+    expect run_command("-o out {leftover} b") == would_remove(leftover, "out", leftover)
+    expect read_file(leftover) == one and read_file("out") is none
+
+    expect run_command("-o other {leftover} b")
+      == CommandResult { stdout: "2 read, 2 written, 0 dropped\n" }
+    expect read_file(leftover) == one
+
+    expect run_command("-o out b").exit_code == 0
+    expect read_file(leftover) is none
+  })
+}
+
 test "a file that appears while the inputs are read isn't replaced" with scenarios {
   with_mailboxes(entry("", "x\n"), entry("", "y\n"), () => {
     (result, _) = sim.pause_at_file_operation(
