@@ -5,7 +5,7 @@ import sim
 import extra/mbox
 import server/scenarios {
   CommandResult, check_all_or_nothing, check_concurrent, read_file, read_file_bytes, run_command,
-  main_host, write_file,
+  main_host, remove_file, write_file,
 }
 
 const separator = "From ann@example.com Thu Jan  1 00:00:01 2015\n"
@@ -581,6 +581,84 @@ test "what a killed merge left behind isn't removed if it's an input" with scena
 
     expect run_command("-o out b").exit_code == 0
     expect read_file(leftover) is none
+  })
+}
+
+// Kills a merge into `output` as soon as it has made a file, and returns that file's path.
+fn left_by_kill(output: Str) -> Text {
+  before = main_host().edit_disk(disk => disk.files.keys())
+  for operation in 1..100 {
+    (_, _) = sim.pause_at_file_operation(
+      operation,
+      1m,
+      () => run_command("--force -o {output} a"),
+      caller => sim.kill(caller),
+    )
+
+    paths = main_host().edit_disk(disk => disk.files.keys())
+    if paths.first_where(path => not before.has(path)) is some(path) { return path }
+  }
+
+  panic("a save makes a file")
+}
+
+type Link = symbolic | hard
+
+fn make_link(kind: Link, target: Str, at: Path) {
+  main_host().edit_disk(disk => {
+    with Fs, Disk, FileInfo, FileControl = edit disk {
+      match kind {
+        :symbolic => file_details.make_symlink(system.any_path(target), at)
+        :hard => file_details.make_hard_link(system.any_path(target), at)
+      }
+    }
+  })
+}
+
+test "no run removes an input, whatever a save's hidden file is called or linked to"
+    with scenarios {
+  name = each("out", "Mail/Out.MBOX", "link", "a{"é".repeat(120)}", "x".repeat(255))
+  saves = each("-o {name}", "-o merged --report {name}")
+  (link, is_second) = (each(none, some(Link.symbolic), some(Link.hard)), each(false, true))
+  mail = entry("", "only here\n")
+  with_files([("a", ""), ("Mail/a", "")], () => {
+    make_link(:symbolic, "Mail/target", "link")
+    var hidden = left_by_kill(name)
+
+    // If a save can't have its hidden file's usual name, it takes another.
+    if is_second {
+      remove_file(hidden)
+      write_file("{hidden}/a", "")
+      hidden = left_by_kill(name)
+    }
+
+    write_file(hidden, mail)
+    if link is some(kind) { make_link(kind, hidden, "alias") }
+    input = if link is none { hidden } else { "alias" }
+    expect run_command("--force {saves} a {input}")
+      == would_remove(input, name, hidden.trim_prefix("Mail/"))
+    expect read_file(hidden) == mail and read_file("merged") is none
+
+    expect run_command("-o other a {input}").exit_code == 0 and read_file("other") == mail
+    expect run_command("--force {saves} a").exit_code == 0 and read_file(hidden) is none
+  })
+}
+
+test "an input that only looks like a save's hidden file is merged" with scenarios {
+  input =
+    each(".out.0000000000000000.saving~", "old/{leftover}", leftover.replace(".sav", "-2.sav"))
+  with_files([(input, entry("", "x\n"))], () => {
+    expect run_command("-o out {input}").exit_code == 0
+    expect read_file(input) == entry("", "x\n")
+  })
+}
+
+test "the report's save doesn't remove the merged file" with scenarios {
+  mail = entry("", "x\n")
+  with_mailboxes(mail, "", () => {
+    expect run_command("--report out -o {leftover} a")
+      == report_lost("saving out would remove {leftover} (rename it first)")
+    expect read_file(leftover) == mail
   })
 }
 
