@@ -26,7 +26,7 @@ None.
 16. Every dropped copy with a different body is shown on standard output, even with `--report`.
 17. A merge that fails leaves the report's file as it was, or absent.
 18. A merge never succeeds with messages left out because their lines end in CR.
-19. No report replaces a mailbox.
+19. No run deletes an input, and no report replaces a mailbox.
 
 ## Other rules
 - Messages with no Message-ID collapse by body alone, even if it's empty. The first copy survives
@@ -107,3 +107,6 @@ None.
 - A merge that's stopped by Ctrl-C or a kill may leave a hidden `.saving~` file beside the output or
   the report. The next save to that name removes it. If it's stopped between the two saves, the merged
   file is new and the report's file is as it was.
+- A save whose hidden name is in use takes the next, with `-2` and so on. An input is refused if it has
+  any of those names up to the first that's free, at the start or just before that save. If the merged
+  file has one of the report's, it's kept, and the report isn't saved.

@@ -28,6 +28,10 @@ Name your most trusted file first. An existing output is only replaced with `--f
 it's an input. Name each file by itself, and don't join them with `cat`, which can hide one message
 inside another.
 
+A merge that's killed may leave a hidden `.saving~` file, which the next save to the same name removes.
+If that file is an input, under any name or link, the merge is refused. Rename the hidden file first, or
+merge it into another output.
+
 A file is refused if it has a message whose separator line ends in CR alone, as an old Mac's do. Convert
 that mailbox's line endings to LF first.
 
@@ -163,10 +167,11 @@ up the totals, and giving the counts just with `--gmail`.
 - The report's save begins only after the output's has succeeded. It can't finish without the same
   check of its own file, and checks that it isn't the merged file and doesn't look like a mailbox.
   Telling what looks like one is only tested.
+- Before either save begins, it has looked for the hidden `.saving~` files that the save may remove,
+  and checked that none it found is an input. Finding those files is only tested.
 - A merge that failed never exits with 0.
 
-For both files, the saving itself is only tested. A save also deletes the hidden `.saving~` file that a
-stopped save to the same name left behind, even if you named that file as an input.
+For both files, the saving itself is only tested.
 
 ## What's only tested
 Besides the parts that are named above:

@@ -9,6 +9,7 @@ import ./fingerprint
 import ./flags { Flags }
 import ./header
 import ./identity
+import ./leftovers
 import ./source { BadInput, Input, Source, changed, unreadable }
 
 // An input that has been read once. Its messages are at `start..end` among those of all the inputs.
@@ -141,6 +142,28 @@ pub fn check_output(output: Output, inputs: [Input]) {
   if not output.may_replace { fail refused(output, :exists) }
 }
 
+// Refuses an input that saving `output` would remove, as what a stopped save left behind.
+pub fn check_leftovers(output: Output, inputs: [Input]) {
+  claim if succeeds {
+    any leftovers.of_save(path) returned found {
+      path == output.path and every leftover in found {
+        every input in inputs { io.is_same_file(input.path, leftover) returned false }
+      }
+    }
+  }
+
+  found = leftovers.of_save(output.path) catch e { fail io.error(output.path, e.reason) }
+  for leftover in found {
+    for input in inputs {
+      is_input = io.is_same_file(input.path, leftover) catch e { fail unreadable(input, e) }
+      if not is_input { continue }
+      name = leftover.name() else panic("a hidden file has a name")
+      reason = "saving {output.name} would remove {name} (rename it first)"
+      fail BadInput { name: input.name, reason }
+    }
+  }
+}
+
 // Refuses the report's file as it would the merged one, if the two are the same, or if it's a
 // mailbox. A name that can't be looked up is left for the report's own save to fail on, since that
 // doesn't stop a merge.
@@ -163,6 +186,7 @@ pub fn check_report(report: Output, merged: Output, inputs: [Input]) {
   }
 
   if report.may_replace { check_not_mailbox(report) }
+  check_leftovers(report, inputs) catch io.Error(_) {}
 }
 
 // If FILE was forgotten, as in `--force --report *.mbox`, the report is named after a mailbox.
@@ -196,7 +220,10 @@ pub fn check_report_again(report: Output, merged: Output, survey: Survey) {
 pub fn save_survivors(output: Output, survey: Survey, fates: [Fate], report: Output?) {
   require fates.size == survey.messages.size
 
-  claim before io.save_with(path, _, _) { path == output.path }
+  claim before io.save_with(path, _, _) {
+    path == output.path
+      and check_leftovers(output, survey.mailboxes.map(mailbox => mailbox.input)) returned _
+  }
 
   // The survivors are written once, and the save doesn't succeed unless that did.
   claim before write_survivors(surveyed, decided, _) {
@@ -205,11 +232,12 @@ pub fn save_survivors(output: Output, survey: Survey, fates: [Fate], report: Out
 
   claim if succeeds { write_survivors returned _ and io.save_with returned _ }
 
+  inputs = survey.mailboxes.map(mailbox => mailbox.input)
+  check_leftovers(output, inputs)
   io.save_with(output.path, add => {
     write_survivors(survey, fates, add)
 
     // A large merge takes minutes, and either name may have been taken meanwhile.
-    inputs = survey.mailboxes.map(mailbox => mailbox.input)
     if report is some(file) { check_report(file, output, inputs) }
     check_output(output, inputs)
   })

@@ -81,6 +81,7 @@ fn run(options: Options) {
   report_file = options.report.map(file => output_to(file, options.force))
   mailboxes.check_output(output, inputs)
   if report_file is some(file) { mailboxes.check_report(file, output, inputs) }
+  mailboxes.check_leftovers(output, inputs)
 
   survey = mailboxes.survey(inputs, options.gmail)
   fates = collapse.collapse(survey.messages)

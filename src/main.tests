@@ -5,7 +5,7 @@ import sim
 import extra/mbox
 import server/scenarios {
   CommandResult, check_all_or_nothing, check_concurrent, read_file, read_file_bytes, run_command,
-  main_host, remove_file, write_file,
+  main_host, write_file,
 }
 
 const separator = "From ann@example.com Thu Jan  1 00:00:01 2015\n"
@@ -584,32 +584,47 @@ test "what a killed merge left behind isn't removed if it's an input" with scena
   })
 }
 
+// "link" leads to a file that's yet to be made. `taken` is any more files.
+fn with_folder(taken: [(Text, Text)], scene: fn()) {
+  with_files([("a", ""), ("Mail/a", "")], () => {
+    for (name, contents) in taken { write_file(name, contents) }
+    make_link(:symbolic, "Mail/target", "link")
+    scene()
+  })
+}
+
 // Kills a merge into `output` as soon as it has made a file, and returns that file's path.
-fn left_by_kill(output: Str) -> Text {
-  before = main_host().edit_disk(disk => disk.files.keys())
-  for operation in 1..100 {
-    (_, _) = sim.pause_at_file_operation(
-      operation,
-      1m,
-      () => run_command("--force -o {output} a"),
-      caller => sim.kill(caller),
-    )
+fn left_by_kill(output: Str, taken: [(Text, Text)]) -> Text {
+  var left: Text? = none, operation = 0
+  with_folder(taken, () => {
+    before = main_host().edit_disk(disk => disk.files.keys())
+    while left is none {
+      operation += 1
+      (_, killed) = sim.pause_at_file_operation(
+        operation,
+        1m,
+        () => run_command("--force -o {output} a"),
+        caller => sim.kill(caller),
+      )
 
-    paths = main_host().edit_disk(disk => disk.files.keys())
-    if paths.first_where(path => not before.has(path)) is some(path) { return path }
-  }
+      expect killed is not none
+      paths = main_host().edit_disk(disk => disk.files.keys())
+      left = paths.first_where(path => not before.has(path))
+    }
+  })
 
-  panic("a save makes a file")
+  left else panic("the loop has ended")
 }
 
 type Link = symbolic | hard
 
-fn make_link(kind: Link, target: Str, at: Path) {
+fn make_link(kind: Link, target: Str, at: Str) {
   main_host().edit_disk(disk => {
     with Fs, Disk, FileInfo, FileControl = edit disk {
+      top = io.Folder.open_to_edit(".")
       match kind {
-        :symbolic => file_details.make_symlink(system.any_path(target), at)
-        :hard => file_details.make_hard_link(system.any_path(target), at)
+        :symbolic => file_details.make_symlink_below(top, at, target)
+        :hard => file_details.make_hard_link_in(top, target, at)
       }
     }
   })
@@ -621,17 +636,12 @@ test "no run removes an input, whatever a save's hidden file is called or linked
   saves = each("-o {name}", "-o merged --report {name}")
   (link, is_second) = (each(none, some(Link.symbolic), some(Link.hard)), each(false, true))
   mail = entry("", "only here\n")
-  with_files([("a", ""), ("Mail/a", "")], () => {
-    make_link(:symbolic, "Mail/target", "link")
-    var hidden = left_by_kill(name)
 
-    // If a save can't have its hidden file's usual name, it takes another.
-    if is_second {
-      remove_file(hidden)
-      write_file("{hidden}/a", "")
-      hidden = left_by_kill(name)
-    }
-
+  // If a folder has its hidden file's usual name, a save takes another.
+  var taken = List<(Text, Text)>()
+  if is_second { taken.push(("{left_by_kill(name, [])}/a", "")) }
+  hidden = left_by_kill(name, taken)
+  with_folder(taken, () => {
     write_file(hidden, mail)
     if link is some(kind) { make_link(kind, hidden, "alias") }
     input = if link is none { hidden } else { "alias" }

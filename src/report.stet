@@ -3,6 +3,7 @@ import io
 import printf
 import ./collapse { Fate, Identity, survivor_count }
 import ./mailboxes { Output, Survey, start_of }
+import ./source { Input }
 import ./tally { Tally }
 
 // A message's mailbox, by its index, and its number there, which starts at 1.
@@ -54,7 +55,10 @@ fn print_lines(survey: Survey, listed: [Duplicate], counted: Str, summed: Str) {
 pub fn save(file: Output, merged: Output, survey: Survey, fates: [Fate]) {
   require fates.size == survey.messages.size
 
-  claim before io.save_with(path, _, _) { path == file.path }
+  claim before io.save_with(path, _, _) {
+    path == file.path
+      and mailboxes.check_leftovers(file, survey.mailboxes.map(mailbox => mailbox.input)) returned _
+  }
 
   // It's written once, from just what `print` prints when there's no saved report.
   claim before write_lines(described, listed, counted, summed, _) {
@@ -71,6 +75,8 @@ pub fn save(file: Output, merged: Output, survey: Survey, fates: [Fate]) {
   claim if succeeds { write_lines returned _ and io.save_with returned _ }
 
   dropped = duplicates(survey, fates)
+  mailboxes.check_leftovers(file, survey.mailboxes.map(mailbox => mailbox.input))
+  mailboxes.check_leftovers(file, [Input { name: merged.name, path: merged.path }])
   io.save_with(file.path, add => {
     // The file is only replaced if this closure succeeds, and so only after its check.
     claim if succeeds {

@@ -82,6 +82,17 @@ for report in dangling loop reports; do
   expect_text err "$report: already exists"
 done
 
+# The runtime lets the program look at a save's hidden file, even if that isn't named.
+leftover=.out.19f79b1921bbcfff.saving~
+cp a.mbox "reports/$leftover"
+ln "reports/$leftover" recovered
+ln -s reports/out linked
+for outputs in '-o reports/out' '-o linked' '-o other.mbox --report linked'; do
+  expect_exit 2 "$PROGRAM" --force $outputs recovered
+  expect_text err "would remove $leftover (rename it first)"
+  cmp a.mbox "reports/$leftover"
+done
+
 mkfifo pipe
 expect_exit 2 "$PROGRAM" -o other.mbox pipe
 expect_text err 'pipe: not a regular file'
