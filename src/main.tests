@@ -797,6 +797,30 @@ test "another subject or encoding doesn't make a body different" with scenarios 
   )
 }
 
+test "quoted-printable lines that end in =0D match in either kind of mailbox" with scenarios {
+  spaced = entry("Subject: s\n", "Dear Ann,\n\nTotal: 5\n")
+  lf = entry("Content-Transfer-Encoding: quoted-printable\n", "Dear Ann,=0D\nTotal: 5=0D\n")
+  crlf = lf.replace("\n", "\r\n")
+  plain = entry("Subject: s\n", "Dear Ann,\nTotal: 5\n")
+  with_files([("spaced", spaced), ("lf", lf), ("crlf", crlf), ("plain", plain)], () => {
+    expect run_command("-o out spaced lf crlf plain") == CommandResult {
+      stdout: "crlf #1 merged into lf #1 (output #2): same body\n"
+        + "plain #1 merged into lf #1 (output #2): same body\n"
+        + "4 read, 2 written, 2 dropped\n",
+    }
+
+    expect run_command("-o again crlf lf").exit_code == 0
+    expect read_file("again")?.ends_with("\r\n\r\nDear Ann,=0D\r\nTotal: 5=0D\r\n\n") == true
+  })
+
+  with_id = lf.replace("Content", "Message-ID: <1@x>\nContent")
+  expect_report(
+    with_id,
+    with_id.replace("\n", "\r\n"),
+    "b #1 merged into a #1 (output #1): same Message-ID <1@x>\n2 read, 1 written, 1 dropped\n",
+  )
+}
+
 test "a file's name can't put control characters in the report" with scenarios {
   with_files([("a\u{1b}", entry("", "x\n").repeat(2))], () => {
     expect run_command("-o out a\u{1b}").stdout
