@@ -143,7 +143,8 @@ test "a word counts wherever it is in a tangled multipart" (before: List<Line>, 
   expect not is_same(multipart([part]), multipart([part.replace("Ann", "Bob")]))
 }
 
-type Encoding = plain | base64 | printable
+// `with_crs` is quoted-printable as Perl writes it for text whose lines end in CR LF.
+type Encoding = plain | base64 | printable | with_crs
 type Layer = multipart | rfc822(Encoding) | global(Encoding)
 type Layers = List<Layer> where it.size <= 6
 
@@ -152,12 +153,20 @@ fn in_encoding(encoding: Encoding, body: Str) -> Text {
     :plain => "\n{body}"
     :base64 => encoded("base64", codec.base64(body))
     :printable => encoded("quoted-printable", body.replace("=", "=3D").replace("-", "=2D"))
+    :with_crs => {
+      escaped = body.replace("=", "=3D").replace("-", "=2D").replace("\0", "=00")
+      encoded("quoted-printable", escaped.replace("\n", "=0D\n"))
+    }
   }
 }
 
 // Wraps `text` in each layer in turn. Without `is_encoded`, it's all left plain.
 fn wrapped(text: Str, encoding: Encoding, layers: [Layer], is_encoded: Bool) -> Text {
-  var part = in_encoding(if is_encoded { encoding } else { :plain }, text)
+  in_layers(in_encoding(if is_encoded { encoding } else { :plain }, text), layers, is_encoded)
+}
+
+fn in_layers(innermost: Str, layers: [Layer], is_encoded: Bool) -> Text {
+  var part: Text = innermost
   for at, layer in layers {
     part = match layer {
       :multipart => "Content-Type: multipart/mixed; boundary={at}\n\n--{at}\n{part}\n--{at}--\n"
@@ -175,6 +184,42 @@ test "no transfer encoding counts, at any level" (encoding: Encoding, layers: La
   message = wrapped("Pay Ann", encoding, layers, is_encoded: true)
   expect is_same(message, wrapped("Pay Ann", encoding, layers, is_encoded: false))
   expect not is_same(message, wrapped("Pay Bob", encoding, layers, is_encoded: true))
+}
+
+// `meaning` is what it decodes to in a file whose lines end in LF.
+table Token | text: Str | meaning: Str {
+  a         | "a"       | "a"
+  space     | "=20"     | " "
+  cr        | "=0D"     | "\r"
+  small_cr  | "=0d"     | "\r"
+  lf        | "=0A"     | "\n"
+  end       | "\n"      | "\n"
+  padded    | " \t\n"   | "\n"
+  soft      | "=\n"     | ""
+}
+
+fn in_crlf(message: Str) -> Text { message.replace("\n", "\r\n") }
+
+test "quoted-printable text means the same with LF and CR LF, at any level" (
+  tokens: List<Token>,
+  layers: Layers,
+) {
+  text = encoded("quoted-printable", tokens.map(it => it.text).join("") + "z")
+  plain = "\n" + plainly_normalized(tokens.map(it => it.meaning).join("") + "z")
+
+  // A binary part doesn't make the text beside it binary.
+  others: List<Text> = each([], ["\n\0"])
+  stored = in_layers(multipart([text] + others), layers, is_encoded: true)
+  expected = in_layers(multipart([plain] + others), layers, is_encoded: false)
+  expect is_same(stored, expected) and is_same(in_crlf(stored), expected)
+}
+
+test "=0D before a line's end is data in a binary part, even in an attached message" {
+  (kind, header) = each(("", ""), ("Content-Type: message/global\n", "A: b\n\n"))
+  message = kind + encoded("quoted-printable", "{header.replace("\n", "=0D\n")}=00=0D\nz")
+  expect is_same(message, "{kind}\n{header}\0\r\nz")
+  expect is_same(in_crlf(message), "{kind}\n{header}\0\r\r\nz")
+  expect not is_same(message, in_crlf(message))
 }
 
 test "two texts match just when their lines do" (a: List<Letter>, b: List<Letter>) {
