@@ -27,12 +27,15 @@ None.
 17. A merge that fails leaves the report's file as it was, or absent.
 18. A merge never succeeds with messages left out because their lines end in CR.
 19. No run deletes an input, and no report replaces a mailbox.
+20. Storing a mailbox with LF or with CR LF never changes which of its texts match.
 
 ## Other rules
 - Messages with no Message-ID collapse by body alone, even if it's empty. The first copy survives
   even if it was cut short and a later one is whole.
 - A fingerprint takes CR LF, LF and a lone CR for line endings, and tabs for spaces. It ignores blank
   lines at the end of a body or a part, since mailboxes disagree about those.
+- In quoted-printable text, `=0D` just before the end of a line is part of that one line ending, in
+  every part and attached message. Padding or a soft line break in between makes no difference.
 - Each part of a multipart is decoded by itself. Its boundaries, and its parts' headers apart from
   Content-Transfer-Encoding, count as body, and so does any line there that isn't a field. Charsets
   aren't converted. An attached message is decoded and then read in the same way, up to eight deep.

@@ -175,7 +175,8 @@ For both files, the saving itself is only tested.
 
 ## What's only tested
 Besides the parts that are named above:
-- That a fingerprint, which is a SHA-256, ignores what it should and nothing else.
+- That a fingerprint, which is a SHA-256, ignores what it should and nothing else, and that texts match
+  in the same way whether a mailbox is stored with LF or CR LF.
 - That a file is refused if a separator in it ends in CR alone.
 - That a word gives no flags, and that Thunderbird decides whether its copy is deleted.
 - That a copy is seen, flagged or a draft as its labels say, and the warning about unmerged labels.

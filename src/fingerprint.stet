@@ -40,8 +40,9 @@ fn has_cr_line_endings(text: [u8]) -> Bool {
 // `depth` is how many encoded messages this part is inside.
 fn add_body(edit hash: Sha256, message: [u8], part: mime.Part, depth: Int) {
   if part.parts.is_empty() {
-    match decoded(part) {
-      some(content) if is_encoded_message(part) and depth < max_encoded_depth => {
+    is_attached = is_encoded_message(part) and depth < max_encoded_depth
+    match decoded(part, is_attached) {
+      some(content) if is_attached => {
         text = if has_cr_line_endings(content) { header.without_lone_crs(content) } else { content }
         add_attached(edit hash, text, depth + 1)
       }
@@ -127,13 +128,64 @@ fn after_encoding(value: [u8]) -> [u8] {
 }
 
 // Returns none if decoding would skip some of the body, since two messages may differ just there.
-fn decoded(part: mime.Part) -> List<u8>? {
+fn decoded(part: mime.Part, is_attached: Bool) -> List<u8>? {
   match part.headers.transfer_encoding() {
     // These keep whatever they can't decode.
-    :identity | :unknown | :quoted_printable => part.decoded_body_lossy()
+    :identity | :unknown => part.decoded_body_lossy()
+    :quoted_printable => from_quoted_printable(part, is_attached)
     :uuencode if not is_only_uuencoded(part.body) => none
     :base64 | :uuencode => part.decoded_body_strict() catch _ { return none }
   }
+}
+
+// In text, =0D just before a line's end is part of that ending, even if it's stored as CR LF.
+fn from_quoted_printable(part: mime.Part, is_attached: Bool) -> List<u8> {
+  exact = part.decoded_body_lossy()
+  if not exact.contains("\r\r\n") or (exact.has(0) and not is_attached) { return exact }
+
+  (text, cuts) = without_doubled_crs(part.body)
+  if not text.has(0) { return text }
+
+  // It's an attached message, whose binary parts get their CRs back.
+  binary = binary_bodies(mime.parse(text, limits).0)
+  var mixed = List<u8>(), done: Size = 0
+  for at in cuts {
+    next = binary.partition_point(((_, end)) => end <= at)
+    if binary.get(next) is some((start, _)) and start <= at {
+      mixed.extend(text[done..at])
+      mixed.push('\r')
+      done = at
+    }
+  }
+
+  mixed + text[done..]
+}
+
+// Decodes quoted-printable, but leaves out a CR that comes just before a stored CR LF. Also returns
+// where in the result each of those was.
+fn without_doubled_crs(body: [u8]) -> (List<u8>, List<Size>) {
+  var text = List<u8>(), cuts = List<Size>(), rest = body
+  while not rest.is_empty() {
+    line = rest.first_items(rest.find_or_end('\n') + 1)
+    rest = rest[line.size..]
+    var decoder = mime.Decoder.new(:quoted_printable)
+    decoder.push(line, edit text)
+    decoder.end_lossy(edit text)
+
+    is_soft_break = line.trim_end().ends_with("=")
+    if line.ends_with("\r\n") and not is_soft_break and text.ends_with("\r\r\n") {
+      _ = text.remove(text.size - 3)
+      cuts.push(text.size - 2)
+    }
+  }
+
+  (text, cuts)
+}
+
+// Returns where each body that holds a NUL starts and ends, in order.
+fn binary_bodies(part: mime.Part) -> List<(Size, Size)> {
+  if not part.parts.is_empty() { return part.parts.flat_map(binary_bodies) }
+  if part.body.has(0) { [(part.body_start, part.end)] } else { [] }
 }
 
 // The decoder skips any text before the `begin` line, even if that text starts with "begin" too,
