@@ -760,6 +760,24 @@ test "a copy whose Content-Length takes in a message is reported as different" w
   )
 }
 
+fn may_hide(place: Str) -> Text {
+  "mboxmerge: {place}: its Content-Length may hide another message\n"
+}
+
+test "a Content-Length that happens to end at a later message is warned of" with scenarios {
+  body = "one\n\n{separator}Message-ID: <2@x>\n\ntwo\n"
+  three = entry("Message-ID: <3@x>\n", "three\n")
+  with_mailboxes(
+    entry("Message-ID: <1@x>\nContent-Length: {body.size}\n", body) + three,
+    "",
+    () => {
+      expect run_command("-o out a")
+        == CommandResult { stdout: "2 read, 2 written, 0 dropped\n", stderr: may_hide("a #1") }
+      expect read_file("out") == entry("Message-ID: <1@x>\n", body.replace("From", ">From")) + three
+    },
+  )
+}
+
 test "each whole copy after one that was cut off is reported as different" with scenarios {
   cut = entry("Message-ID: <1@x>\n", "hello wo\n")
   whole = entry("Message-ID: <1@x>\n", "hello world\n")
