@@ -778,6 +778,82 @@ test "a Content-Length that happens to end at a later message is warned of" with
   )
 }
 
+// Its Content-Length takes in `reach` of the messages after it, or as many as there are.
+data Measured { stamp: Stamp, reach: Reach?, is_crlf: Bool }
+
+type Reach = Int where 0 <= it <= 2
+
+test "each message comes out by itself, or else the one it's in is warned of" (all: List<Measured>)
+    with scenarios {
+  var entries = List<Text>()
+  for at, measured in reverse all {
+    ending = if measured.is_crlf { "\r\n" } else { "\n" }
+    body = "text {at}.{ending}{ending}"
+    length = measured.reach.map(reach => body.size + entries.first_items(reach).sum(it => it.size))
+    field = if length is some(size) { "Content-Length: {size}{ending}" } else { "" }
+    stamp = if at == 0 { Stamp.usual } else { measured.stamp }
+    entries.insert(0, "From {stamp.text}{ending}Message-ID: <{at}>{ending}{field}{ending}{body}")
+  }
+
+  with_mailboxes(entries.join(""), "", () => {
+    result = run_command("-o out a")
+    expect result.exit_code == 0
+    var found = 0, warnings = ""
+    for at, message in mbox.parse(read_file_bytes("out") else panic("it was saved")) {
+      count = message.bytes.utf8_lossy().count("text ")
+      if count > 1 { warnings += may_hide("a #{at + 1}") }
+      found += count
+    }
+
+    expect found == all.size and result.stderr == warnings
+  })
+}
+
+test "a length is warned of just if it takes in a From line between a blank one and a header"
+    with scenarios {
+  (before, follows_blank) = each(("", true), ("x\n\n", true), ("x\r\n\r\n", true), ("x\n", false))
+  (line, is_from) = each(
+    (separator, true),
+    ("From root\n", true),
+    ("From here on\r\n", true),
+    ("From -\r", true),
+    (">{separator}", false),
+  )
+  (after, is_header) = each(
+    ("Message-ID: <2>\n", true),
+    ("To: a\nfrom: b\n", true),
+    ("Subject: b\n", true),
+    ("Note: b\n", false),
+    ("\nSubject: b\n", false),
+  )
+  ending = if line.ends_with("\r") { "\r" } else { "\n" }
+  body = "{before}{line}{after.replace("\n", ending)}{ending}y\n"
+  with_mailboxes(entry("Content-Length: {body.size}\n", body), "", () => {
+    expect run_command("-o out a") == CommandResult {
+      stdout: "1 read, 1 written, 0 dropped\n",
+      stderr: if follows_blank and is_from and is_header { may_hide("a #1") } else { "" },
+    }
+  })
+}
+
+test "lengths are warned of in order, before labels, and only once the merge is saved"
+    with scenarios {
+  body = "hi\n\n{local(2)}{local(3)}"
+  hiding = entry("Message-ID: <1@x>\nContent-Length: {body.size}\n", body)
+  files: List<(Text, Text)> = [("a", takeout(4, "Inbox") + hiding), ("b\n", hiding + hiding)]
+  with_files(files, () => {
+    stdout = "b\u{fffd} #1 merged into a #2 (output #2): same Message-ID <1@x>\n"
+      + "b\u{fffd} #2 merged into a #2 (output #2): same Message-ID <1@x>\n"
+      + "4 read, 2 written, 2 dropped\n"
+    lengths = may_hide("a #2") + may_hide("b\u{fffd} #1") + may_hide("b\u{fffd} #2")
+    expect run_command("-o out a 'b\n'") == CommandResult { stdout, stderr: lengths + warning(1) }
+    expect run_command("--gmail -o gmail a 'b\n'").stderr == lengths
+    expect run_command("--report r -o again a 'b\n'").stderr == lengths + warning(1)
+    expect read_file("r") == stdout
+    expect run_command("-o x/out a") == refusal(3, "can't save x/out: no such file or folder")
+  })
+}
+
 test "each whole copy after one that was cut off is reported as different" with scenarios {
   cut = entry("Message-ID: <1@x>\n", "hello wo\n")
   whole = entry("Message-ID: <1@x>\n", "hello world\n")
