@@ -53,6 +53,19 @@ In such a mailbox, any other line that looks like a separator still cuts its mes
 of that line is lost. `From Fri 3 May 2024 at 10:30 we are shut.` does, and so does a line with a time
 and a year if a later line of its paragraph starts with `Note:` or `https:`.
 
+A Content-Length that ends exactly at a separator, or at the end of the file, is believed. A wrong one
+can do that by chance, and then the messages that it takes in become quoted text in its own. So if it
+takes in a "From " line that has a blank line before it, and after it a header with a Message-ID, From
+or Subject, a warning follows the report on standard error. The exit code is still 0.
+
+    mboxmerge: a #1: its Content-Length may hide another message
+
+**Check each such message in its original file.** If the "From " line is part of its text, as in a
+forwarded mailbox, all is well. If it starts another message, remove that Content-Length in a copy of
+the file, and merge again, or else that message isn't in the merged file by itself, and isn't there at
+all if this copy was dropped. There's no warning for a hidden message that has no blank line before its
+separator, or none of those three fields.
+
 Memory holds one message at a time, and a few hundred bytes for each of the others, or about a
 kilobyte for one with five keywords. But a Content-Length that's far too large makes it hold twice
 that much of the file, and a run of messages with separators such as "From root" is held all at once.
@@ -178,6 +191,7 @@ Besides the parts that are named above:
 - That a fingerprint, which is a SHA-256, ignores what it should and nothing else, and that texts match
   in the same way whether a mailbox is stored with LF or CR LF.
 - That a file is refused if a separator in it ends in CR alone.
+- The warning that a Content-Length may hide another message.
 - That a word gives no flags, and that Thunderbird decides whether its copy is deleted.
 - That a copy is seen, flagged or a draft as its labels say, and the warning about unmerged labels.
 - That a survivor keeps its words and the rest of its header, and that a malformed one is repaired.

@@ -10,6 +10,7 @@ pub data Summary {
   fingerprint: [u8; 32],
   flags: Flags,
   has_gmail_field: Bool = false,
+  may_hide_another: Bool = false,
 }
 
 // A survivor is named by its position among all the input messages.

@@ -10,6 +10,7 @@ import ./flags { Flags }
 import ./header
 import ./identity
 import ./leftovers
+import ./separators { Message }
 import ./source { BadInput, Input, Source, changed, unreadable }
 
 // An input that has been read once. Its messages are at `start..end` among those of all the inputs.
@@ -50,9 +51,7 @@ fn refused(output: Output, refusal: Refusal) -> BadOutput {
 }
 
 // All the messages that have been read, in order.
-spec fn messages_read() -> [mbox.Message] {
-  Source.next.calls.filter_map(call => call.result else none)
-}
+spec fn messages_read() -> [Message] { Source.next.calls.filter_map(call => call.result else none) }
 
 // How many files have been read to their ends.
 spec fn files_finished() -> Int { Source.next.calls.count(call => call.result is some(none)) }
@@ -86,7 +85,7 @@ pub fn survey(inputs: [Input], merges_gmail: Bool) -> Survey {
       invariant Source.next.calls.size == messages.size + done and ends_with_files(mailboxes)
       invariant summarizes(messages, messages_read(), merges_gmail)
 
-      messages.push(summary_of(message.bytes, merges_gmail))
+      messages.push(summary_of(message, merges_gmail))
     }
 
     mailboxes.push(Mailbox { input, start, end: messages.size, digest: file.digest() })
@@ -95,25 +94,27 @@ pub fn survey(inputs: [Input], merges_gmail: Bool) -> Survey {
   Survey { mailboxes, messages, merges_gmail }
 }
 
-fn summary_of(message: [u8], merges_gmail: Bool) -> Summary {
-  known_by = identity.of_message(message)
-  headers = mime.Headers.parse(message)
+fn summary_of(message: Message, merges_gmail: Bool) -> Summary {
+  known_by = identity.of_message(message.bytes)
+  headers = mime.Headers.parse(message.bytes)
   fields = headers.fields()
   Summary {
     identity: known_by,
-    fingerprint: if known_by is :body(own) { own } else { fingerprint.of_body(message) },
+    fingerprint: if known_by is :body(own) { own } else { fingerprint.of_body(message.bytes) },
     flags: header.flags_in(fields, merges_gmail),
     has_gmail_field: fields.any(header.is_gmail_field),
+    may_hide_another: message.may_hide_another,
   }
 }
 
-spec fn summarizes(summaries: [Summary], messages: [mbox.Message], merges_gmail: Bool) -> Bool {
+spec fn summarizes(summaries: [Summary], messages: [Message], merges_gmail: Bool) -> Bool {
   summaries.size == messages.size and every at, summary in summaries {
     spec fields = mime.Headers.parse(messages[at].bytes).fields()
     summary.identity == identity.of_message(messages[at].bytes)
       and summary.fingerprint == fingerprint.of_body(messages[at].bytes)
       and identical(summary.flags, header.flags_in(fields, merges_gmail))
       and summary.has_gmail_field == fields.any(header.is_gmail_field)
+      and summary.may_hide_another == messages[at].may_hide_another
   }
 }
 
@@ -299,7 +300,7 @@ fn write_survivors(survey: Survey, fates: [Fate], add: fn([u8]) fails io.Error) 
 fn write_entry(entry: [u8], add: fn([u8]) fails io.Error) { add(entry) }
 
 // Returns a survivor as it's stored in the merged file.
-fn stored(message: mbox.Message, flags: Flags, merges_gmail: Bool) -> List<u8> {
+fn stored(message: Message, flags: Flags, merges_gmail: Bool) -> List<u8> {
   // It has these flags, and its own body and sender.
   claim before mbox.write(survivor, out) {
     out.is_empty()

@@ -102,6 +102,7 @@ fn run(options: Options) {
     fail ReportLost { reason: "{e.reason}" }
   }
 
+  report.warn_of_lengths(survey)
   if not options.gmail { warn_of_labels(survey) }
 }
 

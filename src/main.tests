@@ -734,9 +734,9 @@ test "the report names each dropped copy and its survivor" with scenarios {
   })
 }
 
-fn expect_report(a: Str, b: Str, expected: Str) {
+fn expect_report(a: Str, b: Str, expected: Str, stderr: Str = "") {
   with_mailboxes(a, b, () => {
-    expect run_command("-o out a b") == CommandResult { stdout: expected }
+    expect run_command("-o out a b") == CommandResult { stdout: expected, stderr }
   })
 }
 
@@ -757,6 +757,7 @@ test "a copy whose Content-Length takes in a message is reported as different" w
       + entry("Message-ID: <3@x>\n", "three\n"),
     "b #1 merged into a #1 (output #1): same Message-ID <1@x>, different body\n"
       + "3 read, 2 written, 1 dropped (1 with a different body)\n",
+    stderr: may_hide("b #1"),
   )
 }
 

@@ -122,6 +122,16 @@ fn write_lines(
 // Every write has to go through here, since a claim can't name the calls of `add`.
 fn write_text(text: [u8], add: fn([u8]) fails io.Error) { add(text) }
 
+// Warns of each copy, written or dropped, whose Content-Length may hide another message.
+pub fn warn_of_lengths(survey: Survey) {
+  for at, place in places_of(survey) {
+    if not survey.messages[at].may_hide_another { continue }
+    io.print_error(
+      "mboxmerge: {describe(survey, place)}: its Content-Length may hide another message"
+    )
+  }
+}
+
 spec fn listing(survey: Survey, dropped: [Duplicate]) -> [u8] {
   dropped.flat_map(duplicate => line(survey, duplicate).bytes)
 }

@@ -6,7 +6,14 @@ import extra/mime
 import ./header
 import ./sentences
 
-pub type Messages = List<mbox.Message> where it.size > 0
+pub data Message {
+  bytes: List<u8>,
+  sender: Text,
+  received_at: Moment?,
+  may_hide_another: Bool,  // whether its Content-Length takes in what looks like another message
+}
+
+pub type Messages = List<Message> where it.size > 0
 
 pub data CrLineEndings {}
 
@@ -17,13 +24,13 @@ const line_breaks = ascii_set("\r\n")
 pub fn split(stored: [u8], take found: mbox.Message) -> Messages {
   original = stored.trim_start()
   if runs_past_cr(original) { fail CrLineEndings {} }
-  if not original.contains("\nFrom ") { return [found] }
+  if not original.contains("\nFrom ") { return [message_of(found, may_hide_another: false)] }
 
   var hidden = copy original
   sentences.hide(edit hidden)
   if next_separator(hidden) is none { return [finished(found, hidden, original)] }
 
-  var messages = List<mbox.Message>(), at = 0
+  var messages = List<Message>(), at = 0
   while at < hidden.size {
     end = if next_separator(hidden[at..]) is some(size) { at + size } else { hidden.size }
     messages.push(finished(parse_entry(hidden[at..end]), hidden[at..end], original[at..end]))
@@ -36,16 +43,27 @@ pub fn split(stored: [u8], take found: mbox.Message) -> Messages {
 }
 
 // `message` was read from `hidden`, which is `entry` with its sentences hidden.
-fn finished(take message: mbox.Message, hidden: [u8], entry: [u8]) -> mbox.Message {
+fn finished(take message: mbox.Message, hidden: [u8], entry: [u8]) -> Message {
   if runs_past_cr(entry) { fail CrLineEndings {} }
 
   length_end = end_by_length(hidden) else 0
-  if from_lines(entry).any(at => at >= length_end and is_cr_separator(entry, at)) {
-    fail CrLineEndings {}
+  var may_hide_another = false
+  for at in from_lines(entry) {
+    if at >= length_end {
+      if is_cr_separator(entry, at) { fail CrLineEndings {} }
+    } else if follows_blank(entry, at)
+        and (heads_mail(entry[at..]) or heads_mail(line_in_lfs(entry[at..]))) {
+      may_hide_another = true
+    }
   }
 
   sentences.put_back(edit message.bytes, entry)
-  message
+  message_of(message, may_hide_another)
+}
+
+fn message_of(take found: mbox.Message, may_hide_another: Bool) -> Message {
+  mbox.Message { bytes, sender, received_at } = take found
+  Message { bytes, sender, received_at, may_hide_another }
 }
 
 // Returns where each "From " line starts, apart from the first line.
@@ -69,10 +87,13 @@ pub fn runs_past_cr(text: [u8]) -> Bool {
 // Whether the "From " line at `at` ends in a lone CR, and would start a message if CRs were LFs.
 fn is_cr_separator(entry: [u8], at: Size) -> Bool {
   if not runs_past_cr(entry[at..]) { return false }
-  lines = header.without_lone_crs(entry[at..].cut('\n').0)
+  lines = line_in_lfs(entry[at..])
   if sentences.starts_with_sentence(lines) { return false }
   starts_with_usual(lines) or (follows_blank(entry, at) and heads_mail(lines))
 }
+
+// Returns `text` up to its first LF, with an LF in place of each CR.
+fn line_in_lfs(text: [u8]) -> List<u8> { header.without_lone_crs(text.cut('\n').0) }
 
 // Whether the first line of `text` has a form that extra/mbox takes for a separator.
 pub fn starts_with_usual(text: [u8]) -> Bool {

@@ -5,7 +5,7 @@ import system
 import extra/mbox
 import ./header
 import ./sentences { Hider }
-import ./separators
+import ./separators { Message }
 
 pub data Input { name: Text, path: Path }
 
@@ -19,7 +19,7 @@ pub type Source {
   hash: Sha256,
   stored: List<u8> = [],  // what's been read of the file, from the offset `stored_from` on
   stored_from: Size = 0,
-  waiting: Deque<mbox.Message> = Deque(),  // those that were found with an earlier message
+  waiting: Deque<Message> = Deque(),  // those that were found with an earlier message
 }
 
 pub fn open(input: Input) -> Source {
@@ -57,7 +57,7 @@ pub fn looks_like_mailbox(path: Path) -> Bool {
 }
 
 // Returns none at the end of the file.
-pub fn Source.next(edit self) -> mbox.Message? {
+pub fn Source.next(edit self) -> Message? {
   // Nothing more is read until each message that was found has been passed on, in order.
   claim if not (old @waiting).is_empty() { Source.find_next never called }
   claim if succeeds and (old @waiting).is_empty() {
@@ -84,12 +84,13 @@ pub fn Source.next(edit self) -> mbox.Message? {
   mended(try @waiting.pop_front())
 }
 
-fn mended(take message: mbox.Message) -> mbox.Message {
+fn mended(take message: Message) -> Message {
   claim result.sender == message.sender and result.received_at == message.received_at
+  claim result.may_hide_another == message.may_hide_another
   claim result.bytes
     == sentences.kept_in_body(header.with_whole_header(header.with_header_in_lines(message.bytes)))
 
-  mbox.Message {
+  Message {
     ..message,
     bytes: sentences.kept_in_body(
       header.with_whole_header(header.with_header_in_lines(message.bytes))
@@ -98,11 +99,7 @@ fn mended(take message: mbox.Message) -> mbox.Message {
 }
 
 // Whether `first` is the first of the messages, mended, and the rest are `waiting`.
-spec fn passes_on(
-  messages: [mbox.Message],
-  first: mbox.Message?,
-  waiting: Deque<mbox.Message>,
-) -> Bool {
+spec fn passes_on(messages: [Message], first: Message?, waiting: Deque<Message>) -> Bool {
   messages.size == waiting.size + 1
     and first == mended(messages[0])
     and every at in 0..waiting.size { waiting[at] == messages[at + 1] }

@@ -84,6 +84,29 @@ letters '' > sentences.mbox
 "$PROGRAM" -o whole.mbox sentences.mbox > report
 letters '>' | cmp - whole.mbox
 
+# Each of many lengths takes in the next message, and one takes in 200,000 of them.
+awk 'BEGIN {
+  from = "From ann@example.com Thu Jan  1 00:00:01 2015"
+  hidden = from "\nSubject: hidden\n\nFrom here\ron\n"
+  for (n = 0; n < 100000; n++) {
+    count = n == 0 ? 200000 : 1
+    print from "\nMessage-ID: <" n ">\nContent-Length: " count * (length(hidden) + 1) "\n"
+    while (count--) print hidden
+  }
+}' > lengths.mbox
+"$PROGRAM" -o hiding.mbox lengths.mbox > report 2> warnings
+[ "$(cat report)" = '100000 read, 100000 written, 0 dropped' ]
+seq 100000 | sed 's/.*/mboxmerge: lengths.mbox #&: its Content-Length may hide another message/' |
+  cmp - warnings
+
+# A large mailbox whose lines end in CR alone is refused, wherever it's joined to another.
+tr '\n' '\r' < b.mbox > mac.mbox
+for parts in 'mac.mbox a.mbox' 'a.mbox mac.mbox a.mbox' 'a.mbox mac.mbox'; do
+  cat $parts > joined.mbox
+  if "$PROGRAM" -o refused.mbox joined.mbox 2> refusal; then exit 1; fi
+  grep -q 'joined.mbox: has messages whose lines end in CR alone' refusal
+done
+
 # A large Takeout gives its labels to the mailbox that it overlaps.
 messages 100000 300000 0 0 |
   awk '{ print } /^From / { print "X-Gmail-Labels: Inbox,Starred,Tax " n++ % 2 }' > takeout.mbox
