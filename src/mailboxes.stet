@@ -154,7 +154,11 @@ pub fn check_leftovers(output: Output, inputs: [Input]) {
   }
 
   found = leftovers.of_save(output.path) catch e { fail io.error(output.path, e.reason) }
-  for leftover in found {
+  for done, leftover in found {
+    invariant every earlier in found[..done] {
+      every input in inputs { io.is_same_file(input.path, earlier) returned false }
+    }
+
     for input in inputs {
       is_input = io.is_same_file(input.path, leftover) catch e { fail unreadable(input, e) }
       if not is_input { continue }
