@@ -67,9 +67,9 @@ None.
   a keyword as in a Message-ID. The merged file has the keyword itself.
 - The warning about labels that weren't merged follows the report, so it's only given with exit code
   0. It counts dropped copies too, and those whose field is empty.
-- The warnings about Content-Length come between the report and that one, with one line for each copy,
-  written or dropped, in order. A hidden message whose lines end in CR alone is warned of too, and its
-  file isn't refused.
+- The warnings about Content-Length come after the report and before the one about labels, with a line
+  for each copy, written or dropped, in order. If a length hides a message whose lines end in CR alone,
+  that's warned of too, and its file isn't refused.
 - An X-Mozilla-Status is readable if it's a hexadecimal number up to FFFF. A copy with several
   readable ones is deleted only if they all say so.
 - A word's letters are counted on its field's folded lines too, but not on a stray line after those.

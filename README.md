@@ -62,9 +62,9 @@ or Subject, a warning follows the report on standard error. The exit code is sti
 
 **Check each such message in its original file.** If the "From " line is part of its text, as in a
 forwarded mailbox, all is well. If it starts another message, remove that Content-Length in a copy of
-the file, and merge again, or else that message isn't in the merged file by itself, and isn't there at
-all if this copy was dropped. There's no warning for a hidden message that has no blank line before its
-separator, or none of those three fields.
+the file, and merge again. Until then it isn't a message of its own in the merged file, and isn't there
+at all if this copy was dropped. There's no warning for a hidden message that has no blank line before
+its separator, or none of those three fields.
 
 Memory holds one message at a time, and a few hundred bytes for each of the others, or about a
 kilobyte for one with five keywords. But a Content-Length that's far too large makes it hold twice
