@@ -5,29 +5,27 @@ None.
 
 ## Rules that must always hold
 1. No message goes missing: each one is written, or is listed as a duplicate of exactly one written
-   message.
+   message. A file is refused if messages would be left out because their lines end in CR.
 2. Messages with different Message-IDs are never collapsed, and nor is a message that has one with a
-   message that has none.
+   message that has none. A known bug breaks this: an ID that's folded at a space matches the ID
+   without the space. Another misses a match: a comment with `\)` keeps an ID from matching.
 3. Each message is written once, where it first appeared.
-4. A survivor has every flag and keyword of every copy, and no others, apart from deleted.
-5. A survivor is marked deleted only if every copy was.
+4. A survivor has every flag and keyword of every copy, and no others, apart from deleted. With
+   `--gmail`, that includes a keyword for each label but Opened, Unread, Starred, Draft, Drafts and
+   Trash, and two labels that differ once they're decoded never become one keyword.
+5. A survivor is marked deleted only if every copy was, even if one is in Gmail's Trash. Neither a
+   sender's word nor a mark that Thunderbird contradicts makes a copy deleted.
 6. A survivor's body is the bytes of its first copy.
-7. My mailboxes are never changed, and I never get half of a merged file or of a saved report.
-8. A dropped copy is marked "different body" exactly when its body differs from its survivor's.
-9. Neither a word nor a mark that Thunderbird contradicts makes a message deleted.
-10. A sentence that starts with "From ", as README.md defines one, stays whole in its own message.
-11. With `--gmail`, each label of each copy, apart from Opened, Unread, Starred, Draft, Drafts and
-    Trash, is a keyword on its survivor, and two labels that differ once they're decoded never become
-    one keyword.
-12. Trash deletes a message only if all its copies are deleted.
-13. The report's counts are those of the merged file.
-14. Gmail's labels never affect which messages collapse.
-15. The saved report is, byte for byte, what the same merge prints without `--report`.
-16. Every dropped copy with a different body is shown on standard output, even with `--report`.
-17. A merge that fails leaves the report's file as it was, or absent.
-18. A merge never succeeds with messages left out because their lines end in CR.
-19. No run deletes an input, and no report replaces a mailbox.
-20. Storing a mailbox with LF or with CR LF never changes which of its texts match.
+7. No run changes or deletes an input, and no report replaces a mailbox. Neither the merged file nor a
+   saved report is ever half written, and a merge that fails leaves the report's file as it was, or
+   absent.
+8. A dropped copy is marked "different body" exactly when its body differs from its survivor's, and
+   each such copy is shown on standard output, even with `--report`.
+9. A sentence that starts with "From ", as README.md defines one, stays whole in its own message.
+10. The report's counts are those of the merged file.
+11. The saved report is, byte for byte, what the same merge prints without `--report`.
+12. Gmail's labels never affect which messages collapse, and storing a mailbox with LF or with CR LF
+    never changes which of its texts match.
 
 ## Other rules
 - Messages with no Message-ID collapse by body alone, even if it's empty. The first copy survives
@@ -50,9 +48,8 @@ None.
   Status, X-Status, X-Keywords and Thunderbird's X-Mozilla fields, and written to the first three.
   Thunderbird's forwarded mark becomes the keyword `$Forwarded`.
 - A survivor has its first copy's header, without what belonged to the old file: X-UID, X-IMAPbase,
-  Content-Length, X-Mozilla-Status, X-Mozilla-Status2 and X-Mozilla-Keys.
-- X-GM-THRID and X-Evolution are ordinary fields, so a survivor has just its first copy's. So is
-  X-Gmail-Labels without `--gmail`. Thunderbird's "deleted on the IMAP server" mark is removed.
+  Content-Length, X-Mozilla-Status, X-Mozilla-Status2 and X-Mozilla-Keys. So Thunderbird's "deleted on
+  the IMAP server" mark is removed.
 - With `--gmail`, each X-Gmail-Labels field in a copy's own header, with its name in any case, is
   unfolded, decoded and then split at commas. A label that's wholly in double quotes, apart from
   spaces outside them, may hold commas, and `""` in it is one quote. Any other quote is an ordinary
@@ -81,7 +78,7 @@ None.
   that ends in LF, its header's get LF.
 - A line that isn't a field may be the start of a body that has no blank line before it. But the
   header goes on to the first blank line if it would otherwise miss its Message-ID, From, Subject,
-  X-Status or flags. It doesn't go on for X-Gmail-Labels, since that would change the body.
+  X-Status or flags.
 - Inputs are read as mboxrd, and the output is written that way. A Content-Length that ends exactly
   at a separator is believed, and that body is taken as unquoted. A body's bytes are those that an
   mboxrd reader gets back, except that a last line without a line ending gets one.
@@ -92,7 +89,7 @@ None.
   a body.
 - A file is refused for its CRs if a separator has more than white space between a CR and the next
   LF. That includes a "From " line, at the file's start or after an LF, that would start a message if
-  the lone CRs up to its LF were LFs. Other lone CRs stay in their message.
+  the lone CRs up to its LF were LFs.
 - A file's first line is never a sentence, and blank lines before it don't count. A Content-Length
   that ends at a sentence isn't believed. If a message has no fields and starts with a sentence,
   quoted or not, that starts its body.
