@@ -7,27 +7,16 @@ import server/scenarios {
   CommandResult, check_all_or_nothing, check_concurrent, read_file, read_file_bytes, run_command,
   main_host, write_file,
 }
-
-const separator = "From ann@example.com Thu Jan  1 00:00:01 2015\n"
-
-// `header` is whole lines, and `body` is as it's stored.
-fn entry(header: Str, body: Str) -> Text { "{separator}{header}\n{body}\n" }
+import ./merges/helpers {
+  entry, expect_merged, expect_report, label_warning, length_warning, local, refusal, report_lost,
+  separator, takeout, with_mailboxes,
+}
 
 // Each file is a name and its contents.
-fn with_files(files: [(Text, Text)], scene: fn()) {
+pub fn with_files(files: [(Text, Text)], scene: fn()) {
   scenarios.run(main, autostart: false, () => {
     for (name, contents) in files { write_file(name, contents) }
     scene()
-  })
-}
-
-fn with_mailboxes(a: Str, b: Str, scene: fn()) { with_files([("a", a), ("b", b)], scene) }
-
-fn expect_merged(a: Str, b: Str, expected: Str) {
-  with_mailboxes(a, b, () => {
-    expect run_command("-o out a b").exit_code == 0
-    expect read_file("out") == expected
-    expect read_file("a") == a and read_file("b") == b
   })
 }
 
@@ -451,10 +440,6 @@ test "messages whose lines end in CR alone aren't taken for empty ones" with sce
 
 test "empty mailboxes merge into an empty one" with scenarios { expect_merged("", "", "") }
 
-fn refusal(exit_code: u8, message: Str) -> CommandResult {
-  CommandResult { exit_code, stderr: "mboxmerge: {message}\n" }
-}
-
 test "nothing is written unless every input can be read" with scenarios {
   with_mailboxes(entry("", "hi\n"), "Subject: an .eml file\n\nhi\n", () => {
     expect run_command("-o out a x") == refusal(2, "x: no such file or folder")
@@ -734,12 +719,6 @@ test "the report names each dropped copy and its survivor" with scenarios {
   })
 }
 
-fn expect_report(a: Str, b: Str, expected: Str, stderr: Str = "") {
-  with_mailboxes(a, b, () => {
-    expect run_command("-o out a b") == CommandResult { stdout: expected, stderr }
-  })
-}
-
 test "a copy that another message has run into is reported as different" with scenarios {
   expect_report(
     entry("Message-ID: <1@x>\n", "hello world\n"),
@@ -757,12 +736,8 @@ test "a copy whose Content-Length takes in a message is reported as different" w
       + entry("Message-ID: <3@x>\n", "three\n"),
     "b #1 merged into a #1 (output #1): same Message-ID <1@x>, different body\n"
       + "3 read, 2 written, 1 dropped (1 with a different body)\n",
-    stderr: may_hide("b #1"),
+    stderr: length_warning("b #1"),
   )
-}
-
-fn may_hide(place: Str) -> Text {
-  "mboxmerge: {place}: its Content-Length may hide another message\n"
 }
 
 test "a Content-Length that happens to end at a later message is warned of" with scenarios {
@@ -772,8 +747,11 @@ test "a Content-Length that happens to end at a later message is warned of" with
     entry("Message-ID: <1@x>\nContent-Length: {body.size}\n", body) + three,
     "",
     () => {
-      expect run_command("-o out a")
-        == CommandResult { stdout: "2 read, 2 written, 0 dropped\n", stderr: may_hide("a #1") }
+      expect run_command("-o out a") == CommandResult {
+        stdout: "2 read, 2 written, 0 dropped\n",
+        stderr: length_warning("a #1"),
+      }
+
       expect read_file("out") == entry("Message-ID: <1@x>\n", body.replace("From", ">From")) + three
     },
   )
@@ -802,7 +780,7 @@ test "each message comes out by itself, or else the one it's in is warned of" (a
     var found = 0, warnings = ""
     for at, message in mbox.parse(read_file_bytes("out") else panic("it was saved")) {
       count = message.bytes.utf8_lossy().count("text ")
-      if count > 1 { warnings += may_hide("a #{at + 1}") }
+      if count > 1 { warnings += length_warning("a #{at + 1}") }
       found += count
     }
 
@@ -832,7 +810,7 @@ test "a length is warned of just if it takes in a From line between a blank one 
   with_mailboxes(entry("Content-Length: {body.size}\n", body), "", () => {
     expect run_command("-o out a") == CommandResult {
       stdout: "1 read, 1 written, 0 dropped\n",
-      stderr: if follows_blank and is_from and is_header { may_hide("a #1") } else { "" },
+      stderr: if follows_blank and is_from and is_header { length_warning("a #1") } else { "" },
     }
   })
 }
@@ -846,10 +824,12 @@ test "lengths are warned of in order, before labels, and only once the merge is 
     stdout = "b\u{fffd} #1 merged into a #2 (output #2): same Message-ID <1@x>\n"
       + "b\u{fffd} #2 merged into a #2 (output #2): same Message-ID <1@x>\n"
       + "4 read, 2 written, 2 dropped\n"
-    lengths = may_hide("a #2") + may_hide("b\u{fffd} #1") + may_hide("b\u{fffd} #2")
-    expect run_command("-o out a 'b\n'") == CommandResult { stdout, stderr: lengths + warning(1) }
+    lengths =
+      length_warning("a #2") + length_warning("b\u{fffd} #1") + length_warning("b\u{fffd} #2")
+    expect run_command("-o out a 'b\n'")
+      == CommandResult { stdout, stderr: lengths + label_warning(1) }
     expect run_command("--gmail -o gmail a 'b\n'").stderr == lengths
-    expect run_command("--report r -o again a 'b\n'").stderr == lengths + warning(1)
+    expect run_command("--report r -o again a 'b\n'").stderr == lengths + label_warning(1)
     expect read_file("r") == stdout
     expect run_command("-o x/out a") == refusal(3, "can't save x/out: no such file or folder")
   })
@@ -1098,7 +1078,7 @@ test "the output and the report match a plain model" (inputs: Mailboxes) with sc
   }
 
   labeled = samples.count(it => it.labels is not none)
-  stderr = if labeled > 0 and not merges_gmail { warning(labeled) } else { "" }
+  stderr = if labeled > 0 and not merges_gmail { label_warning(labeled) } else { "" }
   var ending = if merges_gmail { counts_of(marks) } else { "" }
   ending += "{samples.size} read, {written.size} written, {samples.size - written.size} dropped"
   ending += if different > 0 { " ({different} with a different body)\n" } else { "\n" }
@@ -1113,17 +1093,6 @@ test "the output and the report match a plain model" (inputs: Mailboxes) with sc
     expect read_file("out2") == merged and read_file("r") == listing + ending
     expect files.all(((name, contents)) => read_file(name) == contents)
   })
-}
-
-// A message as a Takeout has it. `header` is any more whole lines.
-fn takeout(number: Int, labels: Str, header: Str = "") -> Text {
-  "From 17@xxx Fri May 03 10:30:00 +0000 2024\nX-Gmail-Labels: {labels}\n{header}"
-    + "Message-ID: <{number}@x>\n\ntext {number}\n\n"
-}
-
-// The same message as another program has it.
-fn local(number: Int, header: Str = "") -> Text {
-  entry("{header}Message-ID: <{number}@x>\n", "text {number}\n")
 }
 
 test "with --gmail, a survivor has its copies' labels as flags, and not their fields"
@@ -1264,10 +1233,6 @@ test "a keyword can't put control characters in the report" with scenarios {
   ])
 }
 
-fn warning(count: Int) -> Text {
-  "mboxmerge: Gmail labels on {count} of the messages were not merged (--gmail merges them)\n"
-}
-
 test "without --gmail, labels are an ordinary field, and the copies with one are counted"
     with scenarios {
   labels = each("X-Gmail-Labels: Trash\n", "x-gmail-labels :\n", "X-Gmail-Labels: a\n".repeat(2))
@@ -1276,7 +1241,7 @@ test "without --gmail, labels are an ordinary field, and the copies with one are
     expect run_command("-o out a b") == CommandResult {
       stdout: "b #1 merged into a #1 (output #1): same Message-ID <1@x>\n"
         + "4 read, 3 written, 1 dropped\n",
-      stderr: warning(2),
+      stderr: label_warning(2),
     }
 
     expect read_file("out") == local(1) + entry("", labels) + local(2, labels)
@@ -1442,10 +1407,6 @@ test "a merge that fails leaves the report as it was, or absent" with scenarios 
   })
 }
 
-fn report_lost(reason: Str) -> CommandResult {
-  refusal(101, "the merge is saved, but not all its report: {reason}")
-}
-
 test "if the report can't be saved, the merged file stays and nothing is printed" with scenarios {
   (name, reason) = each(
     ("nowhere/r", "no such file or folder"),
@@ -1463,7 +1424,7 @@ test "the warning about labels isn't saved with the report" with scenarios {
   totals = "2 read, 2 written, 0 dropped\n"
   with_mailboxes(takeout(1, "Inbox,Starred") + takeout(2, "Inbox,Unread,Trash"), "", () => {
     expect run_command("--report r -o out a")
-      == CommandResult { stdout: totals, stderr: warning(2) }
+      == CommandResult { stdout: totals, stderr: label_warning(2) }
     expect read_file("r") == totals
   })
 }
