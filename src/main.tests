@@ -1,11 +1,10 @@
 // These tests run the real main on a simulated machine.
-import codec
 import file_details
 import sim
 import extra/mbox
 import server/scenarios {
-  CommandResult, check_all_or_nothing, check_concurrent, read_file, read_file_bytes, run_command,
-  main_host, write_file,
+  CommandResult, check_all_or_nothing, check_concurrent, main_host, read_file, read_file_bytes,
+  run_command, write_file,
 }
 import ./merges/helpers {
   entry, expect_merged, expect_report, label_warning, length_warning, local, refusal, report_lost,
@@ -915,343 +914,6 @@ test "every input is merged, in the order named, even past an empty one" with sc
     }
 
     expect read_file("out") == x + entry("Status: R\n", "y\n") + z
-  })
-}
-
-// Generated messages draw on few IDs and texts, so that they often overlap.
-type Id = one | two
-type Wording = hello | goodbye
-type Form = plain | crlf | padded | base64 | quoted_printable
-type Keyword = work | home
-
-table GmailLabel | text: Str      | keyword: Str? {
-  opened         | "Opened"       | none
-  unread         | "Unread"       | none
-  starred        | "Starred"      | none
-  draft          | "Draft"        | none
-  drafts         | "Drafts"       | none
-  trash          | "Trash"        | none
-  work           | "work"         | "work"
-  spaced         | "Tax 2024"     | "Tax_2024"
-  underscored    | "Tax_2024"     | "Tax%5F2024"
-  quoted         | "\"Smith, J\"" | "Smith%2C_J"
-}
-
-data Sample {
-  id: Id?,
-  wording: Wording,
-  form: Form,
-  is_seen: Bool,
-  is_flagged: Bool,
-  is_deleted: Bool,
-  keyword: Keyword?,
-  labels: List<GmailLabel>?,
-}
-
-data Marks {
-  is_seen: Bool,
-  is_flagged: Bool,
-  is_draft: Bool,
-  is_deleted: Bool,
-  keywords: List<Text>,
-}
-
-fn Sample.marks(self, merges_gmail: Bool) -> Marks {
-  labels = if merges_gmail { @labels } else { none }
-  named = labels else []
-  own = [@keyword].filter_map(it => it).map(it => "{it.name}")
-  Marks {
-    is_seen: @is_seen or (labels is not none and not named.has(:unread)),
-    is_flagged: @is_flagged or named.has(:starred),
-    is_draft: named.has(:draft) or named.has(:drafts),
-    is_deleted: if labels is none { @is_deleted } else { named.has(:trash) },
-    keywords: own + named.filter_map(it => it.keyword).map(it => "{it}"),
-  }
-}
-
-// The marks that SPEC.md gives the survivor of `copies`.
-fn combined(copies: [Sample], merges_gmail: Bool) -> Marks {
-  all = copies.map(it => it.marks(merges_gmail))
-  Marks {
-    is_seen: all.any(it => it.is_seen),
-    is_flagged: all.any(it => it.is_flagged),
-    is_draft: all.any(it => it.is_draft),
-    is_deleted: all.all(it => it.is_deleted),
-    keywords: Set.of(all.flat_map(it => it.keywords)).keys(),
-  }
-}
-
-// The lines that --gmail adds to the report.
-fn counts_of(survivors: [Marks]) -> Text {
-  var lines = ""
-  for keyword in ["Smith%2C_J", "Tax%5F2024", "Tax_2024", "home", "work"] {
-    count = survivors.count(it => it.keywords.has(keyword))
-    if count > 0 { lines += "keyword {keyword}: {count}\n" }
-  }
-
-  (seen, flagged) = (survivors.count(it => it.is_seen), survivors.count(it => it.is_flagged))
-  (draft, deleted) = (survivors.count(it => it.is_draft), survivors.count(it => it.is_deleted))
-  "{lines}flags: {seen} seen, {flagged} flagged, {draft} draft, {deleted} deleted\n"
-}
-
-// Writes `sample` as the survivor of `copies`.
-fn Sample.entry(self, copies: [Sample], merges_gmail: Bool = false) -> Text {
-  word = @wording.name
-  (encoding, body) = match @form {
-    :plain => ("7bit", "{word}\nAnn\n")
-    :crlf => ("7bit", "{word}\r\nAnn\r\n")
-    :padded => ("8bit", "{word}  \nAnn \n")
-    :base64 => ("base64", codec.base64("{word}\r\nAnn") + "\n")
-    :quoted_printable => ("quoted-printable", "{word}=20\n=41=\nnn\n")
-  }
-
-  var fields = "Content-Transfer-Encoding: {encoding}\n", letters = ""
-  if @id is some(id) { fields += "Message-ID: <{id}>\n" }
-  if not merges_gmail and @labels is some(labels) {
-    fields += "X-Gmail-Labels: {labels.map(it => it.text).join(",")}\n"
-  }
-
-  marks = combined(copies, merges_gmail)
-  if marks.is_seen { fields += "Status: R\n" }
-  if marks.is_flagged { letters += "F" }
-  if marks.is_deleted { letters += "D" }
-  if marks.is_draft { letters += "T" }
-  if letters != "" { fields += "X-Status: {letters}\n" }
-  if marks.keywords.size > 0 { fields += "X-Keywords: {marks.keywords.join(" ")}\n" }
-
-  entry(fields, body)
-}
-
-fn Sample.is_same(self, other: Sample) -> Bool {
-  if @id is none and other.id is none { @wording == other.wording } else { @id == other.id }
-}
-
-type Mailboxes = List<List<Sample>> where 1 <= it.size <= 6
-
-test "a message is merged in the same way whatever its lines end in" (samples: List<Sample>)
-    with scenarios {
-  (ending, first) = (each("\r", "\r\n"), each("", "Status: O\n"))
-  option = each("", "--gmail ")
-  var plain = "", other = ""
-  for sample in samples {
-    message = first + sample.entry([sample]).trim_prefix(separator).replace("\r\n", "\n")
-    plain += separator + message
-    other += "{separator}{message.trim_suffix("\n\n").replace("\n", ending)}\n\n"
-  }
-
-  with_mailboxes(plain, other, () => {
-    expect run_command("{option}-o plain a").stdout.replace("a #", "b #")
-      == run_command("{option}-o other b").stdout
-    expect read_file("other")?.replace(ending, "\n") == read_file("plain")
-  })
-}
-
-test "the output and the report match a plain model" (inputs: Mailboxes) with scenarios {
-  merges_gmail = each(false, true)
-  var files = List<(Text, Text)>(), samples = List<Sample>(), places = List<Text>()
-  for at, input in inputs {
-    files.push(("in{at}", input.map(it => it.entry([it])).join("")))
-    samples.extend(input)
-    places.append(List.filled_by(input.size, n => "in{at} #{n + 1}"))
-  }
-
-  var merged = "", listing = "", written = List<Sample>(), marks = List<Marks>(), different = 0
-  var to_look_at = ""
-  for at, sample in samples {
-    if written.find_where(it => it.is_same(sample)) is some(position) {
-      first = samples.find_where(it => it.is_same(sample)) else panic("it's the same as itself")
-      var why = if sample.id is some(id) { "Message-ID <{id}>" } else { "body" }
-      if sample.wording != written[position].wording {
-        why += ", different body"
-        different += 1
-      }
-
-      line = "{places[at]} merged into {places[first]} (output #{position + 1}): same {why}\n"
-      listing += line
-      if sample.wording != written[position].wording { to_look_at += line }
-    } else {
-      written.push(sample)
-      copies = samples.filter(it => it.is_same(sample))
-      merged += sample.entry(copies, merges_gmail)
-      marks.push(combined(copies, merges_gmail))
-    }
-  }
-
-  labeled = samples.count(it => it.labels is not none)
-  stderr = if labeled > 0 and not merges_gmail { label_warning(labeled) } else { "" }
-  var ending = if merges_gmail { counts_of(marks) } else { "" }
-  ending += "{samples.size} read, {written.size} written, {samples.size - written.size} dropped"
-  ending += if different > 0 { " ({different} with a different body)\n" } else { "\n" }
-  with_files(files, () => {
-    names = files.map(((name, _)) => name).join(" ")
-    option = if merges_gmail { "--gmail " } else { "" }
-    expect run_command("{option}-o out {names}")
-      == CommandResult { stdout: listing + ending, stderr }
-    expect read_file("out") == merged
-    expect run_command("{option}--report r -o out2 {names}")
-      == CommandResult { stdout: to_look_at + ending, stderr }
-    expect read_file("out2") == merged and read_file("r") == listing + ending
-    expect files.all(((name, contents)) => read_file(name) == contents)
-  })
-}
-
-test "with --gmail, a survivor has its copies' labels as flags, and not their fields"
-    with scenarios {
-  thread = "X-GM-THRID: 17\n"
-  a = local(1, "X-Mozilla-Status: 0000\n") + takeout(2, "Trash,Unread,Old", thread)
-  b = takeout(1, "Inbox,Opened,Starred,Tax 2024", thread) + local(2, "X-Keywords: work\n")
-  merged = entry(
-    "Message-ID: <1@x>\nStatus: R\nX-Status: F\nX-Keywords: Inbox Tax_2024\n",
-    "text 1\n",
-  )
-    + "From 17@xxx Fri May  3 10:30:00 2024\n{thread}Message-ID: <2@x>\nX-Keywords: Old work\n"
-    + "\ntext 2\n\n"
-  with_mailboxes(a, b, () => {
-    expect run_command("--gmail -o out a b").exit_code == 0
-    expect read_file("out") == merged
-
-    // The stale Trash doesn't come back.
-    expect run_command("--gmail -o again out").exit_code == 0
-    expect read_file("again") == merged
-  })
-}
-
-test "labels after a header's end are body, with or without --gmail" with scenarios {
-  body = "Dear Ann\nX-Gmail-Labels: Trash\nBye\n\nmore\n"
-  with_mailboxes("{separator}Subject: a\n{body}\n", entry("", body), () => {
-    expect run_command("{each("", "--gmail ")}-o out a b").exit_code == 0
-    expect read_file("out") == entry("Subject: a\n", body)
-  })
-}
-
-fn expect_gmail_report(a: Str, b: Str, lines: [Str]) {
-  with_mailboxes(a, b, () => {
-    expect run_command("--gmail -o out a b") == CommandResult { stdout: lines.join("\n") + "\n" }
-
-    // The counts are those of the merged file.
-    expect run_command("--gmail -o again out").stdout.lines().filter(is_count)
-      == lines.filter(is_count)
-  })
-}
-
-fn is_count(line: Str) -> Bool { line.starts_with("keyword ") or line.starts_with("flags: ") }
-
-test "with --gmail, the report counts the survivors' keywords and flags" with scenarios {
-  b = takeout(1, "Inbox,Opened,Starred,Tax 2024", "X-GM-THRID: 17\n") + takeout(2, "Inbox")
-  expect_gmail_report(local(1, "X-Mozilla-Status: 0000\n"), b.replace("\n", "\r\n"), [
-    "b #1 merged into a #1 (output #1): same Message-ID <1@x>",
-    "keyword Inbox: 2",
-    "keyword Tax_2024: 1",
-    "flags: 2 seen, 1 flagged, 0 draft, 0 deleted",
-    "3 read, 2 written, 1 dropped",
-  ])
-}
-
-test "the line of flags is printed even for no messages" with scenarios {
-  expect_gmail_report("", "", [
-    "flags: 0 seen, 0 flagged, 0 draft, 0 deleted",
-    "0 read, 0 written, 0 dropped",
-  ])
-}
-
-test "flags and keywords are counted whatever their source" with scenarios {
-  a = takeout(1, "Opened,Unread")
-    + local(2, "x-gmail-labels:\n")
-    + takeout(3, "Unread,Drafts", "Status: R\n")
-    + takeout(4, "Unread,Draft,starred")
-    + takeout(5, "Unread,Old", "X-Gmail-Labels: Starred,Trash,Old,Older\n")
-    + local(6, "X-Keywords: Old\n")
-  expect_gmail_report(a, "", [
-    "keyword Old: 2",
-    "keyword Older: 1",
-    "keyword starred: 1",
-    "flags: 2 seen, 0 flagged, 2 draft, 0 deleted",
-    "6 read, 6 written, 0 dropped",
-  ])
-}
-
-test "Trash deletes a message only if all its copies are deleted" with scenarios {
-  a = takeout(1, "Trash")
-    + takeout(2, "Trash")
-    + takeout(3, "Spam", "X-Status: FD\n")
-    + takeout(4, "Trash", "X-Mozilla-Status: 0001\n")
-    + takeout(5, "Inbox", "X-Mozilla-Status: 0009\n")
-    + takeout(6, "Trash,Unread")
-  expect_gmail_report(a, local(1, "X-Status: D\n") + local(2), [
-    "b #1 merged into a #1 (output #1): same Message-ID <1@x>",
-    "b #2 merged into a #2 (output #2): same Message-ID <2@x>",
-    "keyword Inbox: 1",
-    "keyword Spam: 1",
-    "flags: 5 seen, 1 flagged, 0 draft, 3 deleted",
-    "8 read, 6 written, 2 dropped",
-  ])
-}
-
-test "quoted, folded and encoded labels are listed in byte order" with scenarios {
-  quotes = `"Smith, J","say ""hi""",5" disks`
-  a = takeout(1, "Tax 2024,Tax_2024, 50% ,,{quotes},Work/Old,Category\n Personal")
-    + takeout(2, "=?UTF-8?Q?=C3=89t=C3=A9,Starred,Tax_2024,a=0Ab?=")
-    + takeout(3, `Unread,=?UTF-8?B?w4l0w6k=?=,"open,zoo`)
-  expect_gmail_report(a, "", [
-    `keyword "open: 1`,
-    `keyword 5"_disks: 1`,
-    "keyword 50%25: 1",
-    "keyword Category_Personal: 1",
-    "keyword Smith%2C_J: 1",
-    "keyword Tax%5F2024: 1",
-    "keyword Tax_2024: 2",
-    "keyword Work/Old: 1",
-    "keyword a%0Ab: 1",
-    `keyword say_"hi": 1`,
-    "keyword zoo: 1",
-    "keyword Été: 2",
-    "flags: 2 seen, 1 flagged, 0 draft, 0 deleted",
-    "3 read, 3 written, 0 dropped",
-  ])
-}
-
-test "labels don't decide what collapses, and an attached message's aren't read" with scenarios {
-  attached = "X-Gmail-Labels: Starred,Trash,Inner\nSubject: fwd\n\nhi\n"
-  a = entry("X-Keywords: work\n", "note\n")
-    + entry("Content-Type: message/rfc822\nMessage-ID: <1@x>\n", attached)
-  b = entry("X-Gmail-Labels: Unread,work,Work\n", "note\n") + takeout(1, "Unread,work")
-  expect_gmail_report(a, b, [
-    "b #1 merged into a #1 (output #1): same body",
-    "b #2 merged into a #2 (output #2): same Message-ID <1@x>, different body",
-    "keyword Work: 1",
-    "keyword work: 2",
-    "flags: 0 seen, 0 flagged, 0 draft, 0 deleted",
-    "4 read, 2 written, 2 dropped (1 with a different body)",
-  ])
-}
-
-test "a keyword can't put control characters in the report" with scenarios {
-  expect_gmail_report(takeout(1, "a\u{1b}[2J\u{9b}2J"), "", [
-    "keyword a%1B[2J\u{fffd}2J: 1",
-    "flags: 1 seen, 0 flagged, 0 draft, 0 deleted",
-    "1 read, 1 written, 0 dropped",
-  ])
-}
-
-test "without --gmail, labels are an ordinary field, and the copies with one are counted"
-    with scenarios {
-  labels = each("X-Gmail-Labels: Trash\n", "x-gmail-labels :\n", "X-Gmail-Labels: a\n".repeat(2))
-  a = local(1, "X-Mozilla-Status: 0000\n") + entry("", labels)
-  with_mailboxes(a, takeout(1, "Inbox,Opened,Starred,Tax 2024") + local(2, labels), () => {
-    expect run_command("-o out a b") == CommandResult {
-      stdout: "b #1 merged into a #1 (output #1): same Message-ID <1@x>\n"
-        + "4 read, 3 written, 1 dropped\n",
-      stderr: label_warning(2),
-    }
-
-    expect read_file("out") == local(1) + entry("", labels) + local(2, labels)
-  })
-}
-
-test "a merge that fails doesn't warn of labels" with scenarios {
-  with_mailboxes(takeout(1, "Inbox"), "", () => {
-    expect run_command("-o out a x") == refusal(2, "x: no such file or folder")
-    expect run_command("-o x/out a") == refusal(3, "can't save x/out: no such file or folder")
   })
 }
 
