@@ -1,5 +1,5 @@
 // A save first writes a hidden file, and removes any of that name that a stopped save left behind.
-// std doesn't say what that name is, so main.tests checks this against saves that it kills.
+// std doesn't say what that name is, so merges/saving.tests checks this against killed saves.
 import file_details
 import fnv
 import io
