@@ -49,3 +49,20 @@ pub fn length_warning(place: Str) -> Text {
 pub fn label_warning(count: Int) -> Text {
   "mboxmerge: Gmail labels on {count} of the messages were not merged (--gmail merges them)\n"
 }
+
+pub fn expect_refused_for_crs(mailbox: Str) {
+  with_mailboxes(mailbox, "", () => {
+    expect run_command("-o out a") == refusal(2, "a: has messages whose lines end in CR alone")
+    expect read_file("out") is none
+  })
+}
+
+// Quotes as mboxrd does, without the library's help.
+pub fn quoted(body: [u8]) -> List<u8> {
+  body.split('\n')
+    .map(line => {
+      text = line[line.skip(0, ">")..]
+      concat([if text.starts_with("From ") { ">" } else { "" }, line])
+    })
+    .join("\n")
+}
