@@ -77,6 +77,21 @@ test "flags and keywords are counted whatever their source" with scenarios {
   ])
 }
 
+test "Thunderbird's marks and keywords are counted too" with scenarios {
+  a = local(1, "X-Mozilla-Status: 1009\nX-Mozilla-Keys: $label1 work   \n")
+    + local(2, "X-Mozilla-Status: 0008\nX-Mozilla-Status: 0004\n")
+    + local(3, "X-Mozilla-Status: 000x\nX-Status: DT\n")
+  expect_gmail_report(a, local(1, "X-Status: D\nX-Keywords: work,home\n"), [
+    "b #1 merged into a #1 (output #1): same Message-ID <1@x>",
+    "keyword $Forwarded: 1",
+    "keyword $label1: 1",
+    "keyword home: 1",
+    "keyword work: 1",
+    "flags: 1 seen, 1 flagged, 1 draft, 2 deleted",
+    "4 read, 3 written, 1 dropped",
+  ])
+}
+
 test "Trash deletes a message only if all its copies are deleted" with scenarios {
   a = takeout(1, "Trash")
     + takeout(2, "Trash")

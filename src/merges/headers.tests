@@ -1,6 +1,6 @@
 // Malformed headers, and fields that only look like flags.
 import server/scenarios { read_file, run_command }
-import ./helpers { entry, expect_merged, separator, with_mailboxes }
+import ./helpers { entry, expect_merged, expect_report, separator, with_mailboxes }
 
 test "a header with a line that isn't a field stays a header" with scenarios {
   id = "Message-ID: <1>\n"
@@ -96,5 +96,24 @@ test "messages whose lines end in CR alone aren't taken for empty ones" with sce
     "{separator}Subject: a\rMessage-ID: <2>\r\rtwo\r\n\n",
     entry("Subject: a\nMessage-ID: <1>\n", "one\r\n")
       + entry("Subject: a\nMessage-ID: <2>\n", "two\r\n"),
+  )
+}
+
+test "a Message-ID is found in an odd header, and only matches in its own case" with scenarios {
+  expect_report(
+    entry("Message-ID: <1@x>\n", "one\n") + entry("Message-ID: <>\n", "note\n"),
+    entry("Message-ID: 1@x\n", "one\n")
+      + entry("Message-ID: (first)\n <1@x> (added by relay)\n", "one\n")
+      + entry("Message-ID: <1@X>\n", "one\n")
+      + entry("Subject: n\n", "note\n")
+      + entry("Subject: a\nwrapped\nMessage-ID: <1@x>\n", "one\n")
+      + "{separator}Subject: a\rMessage-ID: <1@x>\r\rone\r\n\n"
+      + entry("Subject: a\n", "one\n"),
+    "b #1 merged into a #1 (output #1): same Message-ID <1@x>\n"
+      + "b #2 merged into a #1 (output #1): same Message-ID <1@x>\n"
+      + "b #4 merged into a #2 (output #2): same body\n"
+      + "b #5 merged into a #1 (output #1): same Message-ID <1@x>\n"
+      + "b #6 merged into a #1 (output #1): same Message-ID <1@x>\n"
+      + "9 read, 4 written, 5 dropped\n",
   )
 }

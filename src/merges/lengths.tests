@@ -48,6 +48,16 @@ test "a Content-Length that happens to end at a later message is warned of" with
   )
 }
 
+test "a message in CRs that a length takes in is warned of, and isn't refused" with scenarios {
+  body = "one\n\n" + "{separator}Message-ID: <2@x>\n\ntwo\n".replace("\n", "\r") + "\n"
+  expect_report(
+    local(3) + entry("Message-ID: <1@x>\nContent-Length: {body.size}\n", body),
+    "",
+    "2 read, 2 written, 0 dropped\n",
+    stderr: length_warning("a #2"),
+  )
+}
+
 test "a length is warned of just if it takes in a From line between a blank one and a header"
     with scenarios {
   (before, follows_blank) = each(("", true), ("x\n\n", true), ("x\r\n\r\n", true), ("x\n", false))

@@ -1,5 +1,5 @@
 // What the report says of each dropped copy, and when it calls a body different.
-import server/scenarios { CommandResult, read_file, run_command }
+import server/scenarios { CommandResult, read_file, run_command, write_file }
 import /src/main { with_files }
 import ./helpers { entry, expect_report, separator, with_mailboxes }
 
@@ -90,5 +90,38 @@ test "a file's name can't put control characters in the report" with scenarios {
     expect run_command("-o out a\u{1b}").stdout
       == "a\u{fffd} #2 merged into a\u{fffd} #1 (output #1): same body\n"
         + "2 read, 1 written, 1 dropped\n"
+  })
+}
+
+test "a multipart matches in any encoding, but not with another attachment or more text"
+    with scenarios {
+  (header, attached) =
+    ("Content-Type: multipart/mixed; boundary=b\n", "Content-Type: message/rfc822\n")
+  base64 = "Content-Transfer-Encoding: base64\n"
+  plain = "--b\n\nDear Ann\n--b\n{attached}\nSubject: fwd\n\nhello\n--b--\n"
+  encoded = "--b\n{base64}\nRGVhciBBbm4=\n"
+    + "--b\n{attached}{base64}\nU3ViamVjdDogZndkCgpoZWxsbw==\n--b--\n"
+  expect_report(
+    entry(header, plain),
+    entry(header, encoded)
+      + entry(header, plain.replace("fwd", "other"))
+      + entry(header, "{plain}P.S.\n"),
+    "b #1 merged into a #1 (output #1): same body\n4 read, 3 written, 1 dropped\n",
+  )
+}
+
+test "binary content only matches exactly, and unpadded Base64 isn't decoded" with scenarios {
+  binary = entry("Content-Transfer-Encoding: quoted-printable\n", "=00=0D\nz\n")
+  in_base64 = ["AA0Kego=", "AAp6Cg==", "aGk", "aGk="].map(body => {
+    entry("Content-Transfer-Encoding: base64\n", "{body}\n")
+  })
+
+  with_mailboxes(binary + entry("Subject: s\n", "hi\n"), binary.replace("\n", "\r\n"), () => {
+    write_file("c", in_base64.join(""))
+    expect run_command("-o out a b c") == CommandResult {
+      stdout: "c #1 merged into a #1 (output #1): same body\n"
+        + "c #4 merged into a #2 (output #2): same body\n"
+        + "7 read, 5 written, 2 dropped\n",
+    }
   })
 }

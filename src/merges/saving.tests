@@ -7,7 +7,7 @@ import server/scenarios {
   write_file,
 }
 import /src/main { with_files }
-import ./helpers { entry, refusal, report_lost, with_mailboxes }
+import ./helpers { entry, local, refusal, report_lost, with_mailboxes }
 
 test "an output that can't be saved is reported" with scenarios {
   with_mailboxes("", "", () => {
@@ -26,6 +26,13 @@ test "only --force replaces a file, and never an input" with scenarios {
     expect read_file("b") == y
     expect run_command("--force -o b a").exit_code == 0
     expect read_file("b") == x
+  })
+}
+
+test "an input isn't replaced under another spelling of its name" with scenarios {
+  with_mailboxes(local(1), local(2), () => {
+    expect run_command("--force -o ./a b a") == refusal(2, "./a: is one of the inputs")
+    expect read_file("a") == local(1)
   })
 }
 
@@ -134,7 +141,7 @@ test "the report's save doesn't remove the merged file" with scenarios {
   with_mailboxes(mail, "", () => {
     expect run_command("--report out -o {leftover} a")
       == report_lost("saving out would remove {leftover} (rename it first)")
-    expect read_file(leftover) == mail
+    expect read_file(leftover) == mail and read_file("out") is none
   })
 }
 
