@@ -4,14 +4,14 @@ import io
 import zone
 import extra/mbox
 import extra/mime
+import ./checks { Plan }
 import ./collapse { Fate, Summary, survivor_count }
 import ./fingerprint
 import ./flags { Flags }
 import ./header
 import ./identity
-import ./leftovers
 import ./separators { Message }
-import ./source { BadInput, Input, Source, changed, unreadable }
+import ./source { Input, Source, changed }
 
 // An input that has been read once. Its messages are at `start..end` among those of all the inputs.
 pub data Mailbox { input: Input, start: Size, end: Size, digest: [u8; 32] }
@@ -32,22 +32,6 @@ pub spec fn covers(mailboxes: [Mailbox], count: Int) -> Bool {
 
 pub spec fn start_of(mailboxes: [Mailbox], index: Int) -> Int {
   if 0 < index <= mailboxes.size { mailboxes[index - 1].end } else { 0 }
-}
-
-pub data Output { name: Text, path: Path, may_replace: Bool }
-
-pub data BadOutput { name: Text, refusal: Refusal }
-
-pub table Refusal | message: Str {
-  is_input        | "is one of the inputs"
-  is_merged       | "is also the merged file"
-  exists          | "already exists (--force replaces it)"
-  is_mailbox      | "looks like a mailbox"
-  may_be_mailbox  | "can't be read, and may be a mailbox"
-}
-
-fn refused(output: Output, refusal: Refusal) -> BadOutput {
-  BadOutput { name: output.name, refusal }
 }
 
 // All the messages that have been read, in order.
@@ -125,109 +109,12 @@ spec fn ends_with_files(mailboxes: [Mailbox]) -> Bool {
   }
 }
 
-// An output that exists may be someone's mailbox, as in `mboxmerge -o *.mbox`.
-pub fn check_output(output: Output, inputs: [Input]) {
-  // Either there's no such file, or it may be replaced and is none of the inputs.
-  claim if succeeds {
-    io.exists(output.path) returned false
-      or (output.may_replace
-        and every input in inputs { io.is_same_file(input.path, output.path) returned false })
-  }
-
-  if not io.exists(output.path) { return }
-  for input in inputs {
-    is_input = io.is_same_file(input.path, output.path) catch e { fail unreadable(input, e) }
-    if is_input { fail refused(output, :is_input) }
-  }
-
-  if not output.may_replace { fail refused(output, :exists) }
-}
-
-// Refuses an input that saving `output` would remove, as what a stopped save left behind.
-pub fn check_leftovers(output: Output, inputs: [Input]) {
-  claim if succeeds {
-    any leftovers.of_save(path) returned found {
-      path == output.path and every leftover in found {
-        every input in inputs { io.is_same_file(input.path, leftover) returned false }
-      }
-    }
-  }
-
-  found = leftovers.of_save(output.path) catch e { fail io.error(output.path, e.reason) }
-  for done, leftover in found {
-    invariant every earlier in found[..done] {
-      every input in inputs { io.is_same_file(input.path, earlier) returned false }
-    }
-
-    for input in inputs {
-      is_input = io.is_same_file(input.path, leftover) catch e { fail unreadable(input, e) }
-      if not is_input { continue }
-      name = leftover.name() else panic("a hidden file has a name")
-      reason = "saving {output.name} would remove {name} (rename it first)"
-      fail BadInput { name: input.name, reason }
-    }
-  }
-}
-
-// Refuses the report's file as it would the merged one, if the two are the same, or if it's a
-// mailbox. A name that can't be looked up is left for the report's own save to fail on, since that
-// doesn't stop a merge.
-pub fn check_report(report: Output, merged: Output, inputs: [Input]) {
-  // Neither file has to exist yet, so it's their places that are compared.
-  is_merged = (io.is_within(report.path, merged.path)
-      and io.is_within(merged.path, report.path)) catch _ {
-    false
-  }
-
-  if is_merged { fail refused(report, :is_merged) }
-
-  check_output(report, inputs) catch e {
-    match e {
-      BadOutput(bad) => fail bad
-      // It exists, but couldn't be compared with an input.
-      BadInput(_) => if not report.may_replace { fail refused(report, :exists) }
-      io.Error(_) => return
-    }
-  }
-
-  if report.may_replace { check_not_mailbox(report) }
-  check_leftovers(report, inputs) catch io.Error(_) {}
-}
-
-// If FILE was forgotten, as in `--force --report *.mbox`, the report is named after a mailbox.
-fn check_not_mailbox(report: Output) {
-  is_mailbox = source.looks_like_mailbox(report.path) catch _ {
-    fail refused(report, :may_be_mailbox)
-  }
-
-  if is_mailbox { fail refused(report, :is_mailbox) }
-}
-
-// The report's last check, once the merged file is saved. Only now does a link to that lead
-// anywhere.
-pub fn check_report_again(report: Output, merged: Output, survey: Survey) {
-  claim if succeeds {
-    io.is_same_file(report.path, merged.path) returned false
-      and check_output(report, survey.mailboxes.map(mailbox => mailbox.input)) returned _
-  }
-
-  // No report replaces a mailbox.
-  claim if succeeds {
-    io.exists(report.path) returned false or source.looks_like_mailbox(report.path) returned false
-  }
-
-  if io.is_same_file(report.path, merged.path) { fail refused(report, :is_merged) }
-  check_output(report, survey.mailboxes.map(mailbox => mailbox.input))
-  if report.may_replace { check_not_mailbox(report) }
-}
-
-// Saves the whole merged mailbox, or else leaves `output` as it was.
-pub fn save_survivors(output: Output, survey: Survey, fates: [Fate], report: Output?) {
+// Saves the whole merged mailbox, or else leaves its file as it was.
+pub fn save_survivors(plan: Plan, survey: Survey, fates: [Fate]) {
   require fates.size == survey.messages.size
 
   claim before io.save_with(path, _, _) {
-    path == output.path
-      and check_leftovers(output, survey.mailboxes.map(mailbox => mailbox.input)) returned _
+    path == plan.merged.path and checks.check_leftovers(plan.merged, plan.inputs) returned _
   }
 
   // The survivors are written once, and the save doesn't succeed unless that did.
@@ -237,14 +124,10 @@ pub fn save_survivors(output: Output, survey: Survey, fates: [Fate], report: Out
 
   claim if succeeds { write_survivors returned _ and io.save_with returned _ }
 
-  inputs = survey.mailboxes.map(mailbox => mailbox.input)
-  check_leftovers(output, inputs)
-  io.save_with(output.path, add => {
+  checks.before_writing_merged(plan)
+  io.save_with(plan.merged.path, add => {
     write_survivors(survey, fates, add)
-
-    // A large merge takes minutes, and either name may have been taken meanwhile.
-    if report is some(file) { check_report(file, output, inputs) }
-    check_output(output, inputs)
+    checks.before_keeping_merged(plan)
   })
 }
 

@@ -2,8 +2,9 @@
 import cli
 import io
 import system
+import ./checks { BadOutput, Output, Plan, WouldRemoveMerged }
 import ./collapse { Fate }
-import ./mailboxes { BadOutput, Output, Survey }
+import ./mailboxes { Survey }
 import ./report
 import ./source { BadInput, Input }
 
@@ -46,26 +47,24 @@ fn run(options: Options) {
   }
 
   // The merge goes to the file that's named, once that's been checked against every input.
-  claim before mailboxes.save_survivors(output, survey, _, _) {
-    output.path == options.out.path()
-      and output.may_replace == options.force
-      and mailboxes.check_output(output, survey.mailboxes.map(it => it.input)) returned _
+  claim before mailboxes.save_survivors(plan, survey, _) {
+    is_as_named(plan, options, survey) and checks.check_output(plan.merged, plan.inputs) returned _
   }
 
   // The file and the report go by the same fates, which were decided for all that was surveyed.
-  claim before mailboxes.save_survivors(_, survey, fates, _) { was_decided(survey, fates) }
+  claim before mailboxes.save_survivors(_, survey, fates) { was_decided(survey, fates) }
   claim before report.print(survey, fates, _) {
     was_decided(survey, fates) and mailboxes.save_survivors returned _
   }
 
   // A report is only saved after its merge, and to the file that's named.
-  claim before report.save(file, merged, survey, fates) {
+  claim before report.save(file, plan, survey, fates) {
     was_decided(survey, fates)
       and mailboxes.save_survivors returned _
       and options.report is some(named)
       and file.path == named.path()
       and file.may_replace == options.force
-      and merged.path == options.out.path()
+      and is_as_named(plan, options, survey)
   }
 
   // Nothing is printed until the report that was asked for is saved, and only then is less printed.
@@ -76,29 +75,30 @@ fn run(options: Options) {
   claim mailboxes.survey.calls.size <= 1 and collapse.collapse.calls.size <= 1
   claim if succeeds { report.print returned _ and report.print.calls.size == 1 }
 
-  inputs = options.inputs.map(file => Input { name: file.text(), path: file.path() })
-  output = output_to(options.out, options.force)
-  report_file = options.report.map(file => output_to(file, options.force))
-  mailboxes.check_output(output, inputs)
-  if report_file is some(file) { mailboxes.check_report(file, output, inputs) }
-  mailboxes.check_leftovers(output, inputs)
+  plan = Plan {
+    inputs: options.inputs.map(file => Input { name: file.text(), path: file.path() }),
+    merged: output_to(options.out, options.force),
+    report: options.report.map(file => output_to(file, options.force)),
+  }
 
-  survey = mailboxes.survey(inputs, options.gmail)
+  checks.at_start(plan)
+  survey = mailboxes.survey(plan.inputs, options.gmail)
   fates = collapse.collapse(survey.messages)
-  mailboxes.save_survivors(output, survey, fates, report_file)
-  if report_file is some(file) {
-    report.save(file, output, survey, fates) catch failure {
+  mailboxes.save_survivors(plan, survey, fates)
+  if plan.report is some(file) {
+    report.save(file, plan, survey, fates) catch failure {
       fail ReportLost {
         reason: match failure {
           BadInput(bad) => "{bad.reason}"
           BadOutput(bad) => "{bad.name}: {bad.refusal.message}"
+          WouldRemoveMerged(removal) => removal.reason
           io.Error(error) => "{error.reason}"
         },
       }
     }
   }
 
-  report.print(survey, fates, is_saved: report_file is not none) catch e {
+  report.print(survey, fates, is_saved: plan.report is not none) catch e {
     fail ReportLost { reason: "{e.reason}" }
   }
 
@@ -116,6 +116,13 @@ fn warn_of_labels(survey: Survey) {
   io.print_error(
     "mboxmerge: Gmail labels on {count} of the messages were not merged (--gmail merges them)"
   )
+}
+
+// Whether the plan has the merged file that was named, and the inputs that were surveyed.
+spec fn is_as_named(plan: Plan, options: Options, survey: Survey) -> Bool {
+  plan.merged.path == options.out.path()
+    and plan.merged.may_replace == options.force
+    and plan.inputs == survey.mailboxes.map(mailbox => mailbox.input)
 }
 
 spec fn was_decided(survey: Survey, fates: [Fate]) -> Bool {

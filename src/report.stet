@@ -1,9 +1,9 @@
 // The report of which copies were dropped, and where each one went.
 import io
 import printf
+import ./checks { Output, Plan }
 import ./collapse { Fate, Identity, survivor_count }
-import ./mailboxes { Output, Survey, start_of }
-import ./source { Input }
+import ./mailboxes { Survey, start_of }
 import ./tally { Tally }
 
 // A message's mailbox, by its index, and its number there, which starts at 1.
@@ -52,12 +52,13 @@ fn print_lines(survey: Survey, listed: [Duplicate], counted: Str, summed: Str) {
 }
 
 // Saves the whole report, or else leaves `file` as it was.
-pub fn save(file: Output, merged: Output, survey: Survey, fates: [Fate]) {
+pub fn save(file: Output, plan: Plan, survey: Survey, fates: [Fate]) {
   require fates.size == survey.messages.size
 
   claim before io.save_with(path, _, _) {
     path == file.path
-      and mailboxes.check_leftovers(file, survey.mailboxes.map(mailbox => mailbox.input)) returned _
+      and checks.check_leftovers(file, plan.inputs) returned _
+      and checks.check_merged_is_no_leftover(file, plan.merged) returned _
   }
 
   // It's written once, from just what `print` prints when there's no saved report.
@@ -75,16 +76,13 @@ pub fn save(file: Output, merged: Output, survey: Survey, fates: [Fate]) {
   claim if succeeds { write_lines returned _ and io.save_with returned _ }
 
   dropped = duplicates(survey, fates)
-  mailboxes.check_leftovers(file, survey.mailboxes.map(mailbox => mailbox.input))
-  mailboxes.check_leftovers(file, [Input { name: merged.name, path: merged.path }])
+  checks.before_writing_report(file, plan)
   io.save_with(file.path, add => {
     // The file is only replaced if this closure succeeds, and so only after its check.
-    claim if succeeds {
-      mailboxes.check_report_again(file, merged, survey) returned _
-    }
+    claim if succeeds { checks.before_keeping_report(file, plan) returned _ }
 
     write_lines(survey, dropped, counts(survey, fates), totals(fates.size, dropped), add)
-    mailboxes.check_report_again(file, merged, survey)
+    checks.before_keeping_report(file, plan)
   })
 }
 

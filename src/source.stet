@@ -38,24 +38,6 @@ pub fn open(input: Input) -> Source {
   Source { input, file, hider: Hider.new(), reader, hash: Sha256.new() }
 }
 
-// Whether this is a regular file whose first line that isn't blank starts with "From ". An indented
-// separator counts too, since such a file can be merged.
-pub fn looks_like_mailbox(path: Path) -> Bool {
-  // A loop of links is invalid, and leads to no file.
-  stat = io.stat(path) catch io.Error { reason: :invalid, .. } { none }
-  if stat?.kind != :file { return false }
-
-  var file = io.reader(path), is_indented = false
-  while file.fill(1) > 0 and file.buffered()[0].is_space() {
-    is_indented = file.buffered()[0] is not '\r' | '\n'
-    file.skip(1)
-  }
-
-  _ = file.fill("From ".size)
-  if not file.buffered().starts_with("From ") { return false }
-  not is_indented or separators.starts_with_usual(file.read_line() else [])
-}
-
 // Returns none at the end of the file.
 pub fn Source.next(edit self) -> Message? {
   // Nothing more is read until each message that was found has been passed on, in order.
