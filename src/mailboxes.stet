@@ -7,6 +7,7 @@ import extra/mime
 import ./checks { Plan }
 import ./collapse { Fate, Summary, survivor_count }
 import ./fingerprint
+import ./flag_writer
 import ./flags { Flags }
 import ./header
 import ./identity
@@ -191,7 +192,7 @@ fn stored(message: Message, flags: Flags, merges_gmail: Bool) -> List<u8> {
   // It has these flags, and its own body and sender.
   claim before mbox.write(survivor, out) {
     out.is_empty()
-      and survivor.bytes == header.with_flags(message.bytes, flags, merges_gmail)
+      and survivor.bytes == flag_writer.with_flags(message.bytes, flags, merges_gmail)
       and survivor.sender == message.sender
   }
 
@@ -207,7 +208,7 @@ fn stored(message: Message, flags: Flags, merges_gmail: Bool) -> List<u8> {
   claim any mbox.write(_, out) returned _ { out == result }
 
   survivor = mbox.Message {
-    bytes: header.with_flags(message.bytes, flags, merges_gmail),
+    bytes: flag_writer.with_flags(message.bytes, flags, merges_gmail),
     sender: message.sender,
     received_at: message.received_at else sent_at(message.bytes),
   }
