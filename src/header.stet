@@ -1,29 +1,10 @@
-// Repairs a message's header, and reads the flags in it.
-import extra/mbox
+// Repairs a message's header, and finds its parts.
 import extra/mime
-import ./flags { Flags, Keyword, Label }
-import ./gmail
 import ./plain_reader { holds_flags, is_field, is_header_line }
-
-// The bits of X-Mozilla-Status with which Thunderbird marks a message as deleted or forwarded.
-const mozilla_deleted = 0x0008
-const mozilla_forwarded = 0x1000
 
 pub const stray_name = "X-Stray-Line: "
 
 pub const gmail_name = "X-Gmail-Labels"
-
-const printable = ascii_set_where(byte => byte is '!'..='~')
-
-// Returns none for deleted, which isn't a label.
-table label_of(flag: mbox.Flag) -> Label? {
-  :seen     => :seen
-  :old      => :old
-  :answered => :answered
-  :flagged  => :flagged
-  :draft    => :draft
-  :deleted  => none
-}
 
 // extra/mime takes a message whose lines end in CR alone for one long field, with no body. This
 // ends its header's lines in LF.
@@ -91,81 +72,6 @@ fn is_left_out(line: [u8], lowercase_names: Set<List<u8>>) -> Bool {
   is_telling and not lowercase_names.has(name.lower_ascii())
 }
 
-// With `merges_gmail`, Gmail's labels count too.
-pub fn flags_in(fields: [mime.Field], merges_gmail: Bool) -> Flags {
-  // No label is lost, and nor is anything that the other fields give, apart from deleted.
-  claim if merges_gmail {
-    every names in gmail_labels(fields) {
-      every name in names {
-        gmail.is_one_of_six(name) or gmail.has_keyword_for(result.labels, name)
-      }
-    }
-  }
-
-  claim result.labels.has_all(mailbox_flags(fields).labels)
-  claim if not merges_gmail { identical(result, mailbox_flags(fields)) }
-
-  // Gmail decides whether a copy that has its field is deleted, unless Thunderbird does.
-  claim result.is_deleted
-    == if merges_gmail
-        and not gmail_labels(fields).is_empty()
-        and not fields.any(is_readable_mozilla_status) {
-          gmail.is_among(gmail_labels(fields)[0], "Trash")
-        } else {
-          mailbox_flags(fields).is_deleted
-        }
-
-  var flags = mailbox_flags(fields)
-  if not merges_gmail { return flags }
-
-  label_fields = gmail_labels(fields)
-  if label_fields.is_empty() { return flags }
-
-  from_gmail = gmail.flags_of(label_fields)
-  flags.labels.add_all(from_gmail.labels)
-  if not fields.any(is_readable_mozilla_status) { flags.is_deleted = from_gmail.is_deleted }
-  flags
-}
-
-pub fn is_gmail_field(field: mime.Field) -> Bool { starts_field(field.raw, gmail_name) }
-
-// Returns the labels in each of the X-Gmail-Labels fields.
-fn gmail_labels(fields: [mime.Field]) -> List<List<gmail.Name>> {
-  fields.filter(is_gmail_field).map(field => {
-    (value, _) = cut_at_stray_line(field.value)
-    gmail.labels_in(mime.Field { ..field, value }.unfolded_value())
-  })
-}
-
-// Reads the fields of mutt, Dovecot and Thunderbird.
-fn mailbox_flags(fields: [mime.Field]) -> Flags {
-  var labels = Set<Label>(), flag_fields = mbox.Message { bytes: [] }, may_be_deleted = true
-  for field in fields {
-    if not is_replaced(field.raw) or holds_word(field) { continue }
-    (own_lines, _) = cut_at_stray_line(field.raw)
-    value = own_lines.cut(':').1 else panic("a field has a colon")
-    name = field.name.lower_ascii()
-    if name is "x-keywords" | "x-mozilla-keys" {
-      // `take_flags` would read these too, but it gives one name to those that aren't UTF-8, and
-      // takes minutes if a sender wrote a great many.
-      spaced = value.replace(",", " ")
-      for word in spaced.words() { labels.add(:keyword(writable_keyword(word))) }
-      continue
-    }
-
-    if name == "x-mozilla-status" {
-      if is_forwarded(value) { labels.add(:keyword("$Forwarded")) }
-      if denies_deleted(value) { may_be_deleted = false }
-    }
-
-    flag_fields.bytes.extend(own_lines)
-  }
-
-  standard = flag_fields.take_flags().standard
-  labels.extend(standard.filter_map(label_of))
-  Flags { labels, is_deleted: may_be_deleted and standard.has(:deleted) }
-}
-
 // Whether this is a Status or X-Status with a sender's word, such as "Delivered", and so no flags.
 pub fn holds_word(field: mime.Field) -> Bool {
   if not starts_field(field.raw, "Status") and not starts_field(field.raw, "X-Status") {
@@ -174,30 +80,6 @@ pub fn holds_word(field: mime.Field) -> Bool {
 
   (value, _) = cut_at_stray_line(field.value)
   value.count(byte => byte.is_letter()) > 4 or value.count(byte => byte is 'a'..='z') > 1
-}
-
-fn is_forwarded(mozilla_status: [u8]) -> Bool {
-  mozilla_status.trim().parse_digits(16) is some(bits) and (bits & mozilla_forwarded) != 0
-}
-
-fn denies_deleted(mozilla_status: [u8]) -> Bool {
-  readable_bits(mozilla_status) is some(bits) and (bits & mozilla_deleted) == 0
-}
-
-fn is_readable_mozilla_status(field: mime.Field) -> Bool {
-  starts_field(field.raw, "X-Mozilla-Status")
-    and readable_bits(cut_at_stray_line(field.value).0) is not none
-}
-
-// `take_flags` reads nothing from a value that doesn't fit in 16 bits, so that has no say on
-// deleted either.
-fn readable_bits(mozilla_status: [u8]) -> u16? {
-  u16.of(try mozilla_status.trim().parse_digits(16))
-}
-
-fn writable_keyword(word: [u8]) -> Keyword {
-  if word.utf8() is some(text) and Keyword.of(text) is some(keyword) { return keyword }
-  word.percent_encode(printable)
 }
 
 pub fn joined(lines: [List<u8>]) -> List<u8> {

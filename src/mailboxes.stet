@@ -7,9 +7,9 @@ import extra/mime
 import ./checks { Plan }
 import ./collapse { Fate, Summary, survivor_count }
 import ./fingerprint
+import ./flag_reader
 import ./flag_writer
 import ./flags { Flags }
-import ./header
 import ./identity
 import ./separators { Message }
 import ./source { Input, Source, changed }
@@ -86,8 +86,8 @@ fn summary_of(message: Message, merges_gmail: Bool) -> Summary {
   Summary {
     identity: known_by,
     fingerprint: if known_by is :body(own) { own } else { fingerprint.of_body(message.bytes) },
-    flags: header.flags_in(fields, merges_gmail),
-    has_gmail_field: fields.any(header.is_gmail_field),
+    flags: flag_reader.flags_in(fields, merges_gmail),
+    has_gmail_field: fields.any(flag_reader.is_gmail_field),
     may_hide_another: message.may_hide_another,
   }
 }
@@ -97,8 +97,8 @@ spec fn summarizes(summaries: [Summary], messages: [Message], merges_gmail: Bool
     spec fields = mime.Headers.parse(messages[at].bytes).fields()
     summary.identity == identity.of_message(messages[at].bytes)
       and summary.fingerprint == fingerprint.of_body(messages[at].bytes)
-      and identical(summary.flags, header.flags_in(fields, merges_gmail))
-      and summary.has_gmail_field == fields.any(header.is_gmail_field)
+      and identical(summary.flags, flag_reader.flags_in(fields, merges_gmail))
+      and summary.has_gmail_field == fields.any(flag_reader.is_gmail_field)
       and summary.may_hide_another == messages[at].may_hide_another
   }
 }
