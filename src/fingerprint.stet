@@ -4,8 +4,7 @@ import sha256 { Sha256 }
 import system
 import extra/mime
 import ./header
-
-const line_breaks = ascii_set("\r\n")
+import ./lines { line_breaks, without_lone_crs }
 
 // Problems can be ignored, because whatever isn't parsed into parts is hashed as it was sent.
 const limits = mime.Limits { max_header_bytes: system.no_limit }
@@ -21,7 +20,7 @@ pub fn of_body(message: [u8]) -> [u8; 32] {
 
   // Without a blank line, the body's new lines could be taken for more of the header.
   blank = if header.has_blank_line(fields) { "" } else { "\n" }
-  of_parts(concat([fields, blank, header.without_lone_crs(body)]))
+  of_parts(concat([fields, blank, without_lone_crs(body)]))
 }
 
 fn of_parts(message: [u8]) -> [u8; 32] {
@@ -43,7 +42,7 @@ fn add_body(edit hash: Sha256, message: [u8], part: mime.Part, depth: Int) {
     is_attached = is_encoded_message(part) and depth < max_encoded_depth
     match decoded(part, is_attached) {
       some(content) if is_attached => {
-        text = if has_cr_line_endings(content) { header.without_lone_crs(content) } else { content }
+        text = if has_cr_line_endings(content) { without_lone_crs(content) } else { content }
         add_attached(edit hash, text, depth + 1)
       }
       some(content) => add_piece(edit hash, content)

@@ -2,8 +2,9 @@
 import extra/mime
 import ./flags { Flags, Label }
 import ./header {
-  before_fields, closed_id, gmail_name, holds_word, is_replaced, joined, starts_field, stray_name,
+  before_fields, closed_id, gmail_name, holds_word, is_replaced, starts_field, stray_name,
 }
+import ./lines { joined }
 import ./plain_reader { holds_flags, is_gmails, is_header_line, is_keyword_in, shows }
 
 const byte_order_mark = "\u{feff}"

@@ -1,7 +1,7 @@
 import extra/mbox
 import ./flag_reader { from_standard, labeled, read_flags }
 import ./flags { Keyword }
-import ./header { body_of }
+import ./header_repair { body_of }
 
 test "each letter stands for its own flag, when it's read and when it's written" {
   (field, flags) = each(

@@ -4,6 +4,7 @@
 import extra/mbox
 import extra/mime
 import ./header
+import ./lines { line_breaks, without_lone_crs }
 import ./sentences
 
 pub data Message {
@@ -16,8 +17,6 @@ pub data Message {
 pub type Messages = List<Message> where it.size > 0
 
 pub data CrLineEndings {}
-
-const line_breaks = ascii_set("\r\n")
 
 // Returns the messages in `stored`, which is the part of a file that extra/mbox read as `found`,
 // with its sentences hidden. They're hidden from this search too, and then put back.
@@ -93,7 +92,7 @@ fn is_cr_separator(entry: [u8], at: Size) -> Bool {
 }
 
 // Returns `text` up to its first LF, with an LF in place of each CR.
-fn line_in_lfs(text: [u8]) -> List<u8> { header.without_lone_crs(text.cut('\n').0) }
+fn line_in_lfs(text: [u8]) -> List<u8> { without_lone_crs(text.cut('\n').0) }
 
 // Whether the first line of `text` has a form that extra/mbox takes for a separator.
 pub fn starts_with_usual(text: [u8]) -> Bool {

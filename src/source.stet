@@ -3,7 +3,7 @@ import io
 import sha256 { Sha256 }
 import system
 import extra/mbox
-import ./header
+import ./header_repair { with_header_in_lines, with_whole_header }
 import ./sentences { Hider }
 import ./separators { Message }
 
@@ -70,14 +70,10 @@ fn mended(take message: Message) -> Message {
   claim result.sender == message.sender and result.received_at == message.received_at
   claim result.may_hide_another == message.may_hide_another
   claim result.bytes
-    == sentences.kept_in_body(header.with_whole_header(header.with_header_in_lines(message.bytes)))
+    == sentences.kept_in_body(with_whole_header(with_header_in_lines(message.bytes)))
 
-  Message {
-    ..message,
-    bytes: sentences.kept_in_body(
-      header.with_whole_header(header.with_header_in_lines(message.bytes))
-    ),
-  }
+  bytes = sentences.kept_in_body(with_whole_header(with_header_in_lines(message.bytes)))
+  Message { ..message, bytes }
 }
 
 // Whether `first` is the first of the messages, mended, and the rest are `waiting`.
