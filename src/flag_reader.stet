@@ -84,8 +84,9 @@ fn mailbox_flags(fields: [mime.Field]) -> Flags {
     }
 
     if name == "x-mozilla-status" {
-      if is_forwarded(value) { labels.add(:keyword("$Forwarded")) }
-      if denies_deleted(value) { may_be_deleted = false }
+      marks = mozilla_marks(value)
+      if marks.is_forwarded { labels.add(:keyword("$Forwarded")) }
+      if marks.is_deleted == false { may_be_deleted = false }
     }
 
     flag_fields.bytes.extend(own_lines)
@@ -96,23 +97,23 @@ fn mailbox_flags(fields: [mime.Field]) -> Flags {
   Flags { labels, is_deleted: may_be_deleted and standard.has(:deleted) }
 }
 
-fn is_forwarded(mozilla_status: [u8]) -> Bool {
-  mozilla_status.trim().parse_digits(16) is some(bits) and (bits & mozilla_forwarded) != 0
-}
+// What one X-Mozilla-Status says. Unless it's readable, it has no say on deleted.
+data MozillaMarks { is_forwarded: Bool = false, is_deleted: Bool? = none }
 
-fn denies_deleted(mozilla_status: [u8]) -> Bool {
-  readable_bits(mozilla_status) is some(bits) and (bits & mozilla_deleted) == 0
+// A value is only readable if it fits in 16 bits, since `take_flags`, which sets deleted and the
+// other standard flags, ignores a larger one. Forwarded doesn't come from `take_flags`, and so
+// counts in a larger value too.
+fn mozilla_marks(value: [u8]) -> MozillaMarks {
+  bits = value.trim().parse_digits(16) else return MozillaMarks {}
+  MozillaMarks {
+    is_forwarded: (bits & mozilla_forwarded) != 0,
+    is_deleted: if bits <= 0xffff { (bits & mozilla_deleted) != 0 } else { none },
+  }
 }
 
 fn is_readable_mozilla_status(field: mime.Field) -> Bool {
   starts_field(field.raw, "X-Mozilla-Status")
-    and readable_bits(cut_at_stray_line(field.value).0) is not none
-}
-
-// `take_flags` reads nothing from a value that doesn't fit in 16 bits, so that has no say on
-// deleted either.
-fn readable_bits(mozilla_status: [u8]) -> u16? {
-  u16.of(try mozilla_status.trim().parse_digits(16))
+    and mozilla_marks(cut_at_stray_line(field.value).0).is_deleted is not none
 }
 
 fn writable_keyword(word: [u8]) -> Keyword {

@@ -31,6 +31,7 @@ test "each of Thunderbird's marks is read by itself" {
     ("0008", Flags { is_deleted: true }),
     ("0010", Flags {}),
     ("1000", labeled([:keyword("$Forwarded")])),
+    ("11009", labeled([:keyword("$Forwarded")])),
   )
   expect read_flags("X-Mozilla-Status: {bits}\n\n") == flags
 }

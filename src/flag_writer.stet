@@ -95,22 +95,25 @@ fn kept_lines(headers: mime.Headers, merges_gmail: Bool) -> List<List<u8>> {
 
   fields = headers.fields()
   before = before_fields(headers, fields)
+
+  // What comes before the first field is taken for one, which a stray line can't continue.
   var kept =
-    repaired(before.strip_prefix(byte_order_mark) else before, merges_gmail, is_open: false)
+    kept_of_field(before.strip_prefix(byte_order_mark) else before, merges_gmail, is_open: false)
   for field in fields {
     if holds_word(field) {
-      kept.append(repaired(concat([original_prefix, field.raw]), merges_gmail, is_open: true))
+      kept.append(kept_of_field(concat([original_prefix, field.raw]), merges_gmail, is_open: true))
     } else {
-      kept.append(repaired(field.raw, merges_gmail, is_open: closed_id(field) is none))
+      kept.append(kept_of_field(field.raw, merges_gmail, is_open: closed_id(field) is none))
     }
   }
 
   kept
 }
 
-// A stray line, which neither starts a field nor is indented, continues the field before it. If
-// there's none, or that field is closed or replaced, it gets a name of its own instead.
-fn repaired(lines: [u8], merges_gmail: Bool, is_open: Bool) -> List<List<u8>> {
+// Returns what a survivor keeps of one field. If the field is removed, that's just any stray lines
+// after it, which neither start a field nor are indented. A stray line is made to continue the
+// field, but gets a name of its own if the field is removed or isn't open.
+fn kept_of_field(lines: [u8], merges_gmail: Bool, is_open: Bool) -> List<List<u8>> {
   claim every line in result { is_header_line(line) and not holds_flags(line) }
   claim if merges_gmail {
     every line in result { not is_gmails(line) }
@@ -119,7 +122,7 @@ fn repaired(lines: [u8], merges_gmail: Bool, is_open: Bool) -> List<List<u8>> {
   var kept = List<List<u8>>(), is_dropping = false, can_continue = is_open
   for at, line in lines.split('\n').list() {
     if line.is_empty() or line == "\r".bytes { continue }
-    if at == 0 and (is_replaced(line) or (merges_gmail and starts_field(line, gmail_name))) {
+    if at == 0 and is_removed(line, merges_gmail) {
       (is_dropping, can_continue) = (true, false)
     } else if at > 0 and line[0] is not ' ' | '\t' {
       is_dropping = false
@@ -130,4 +133,9 @@ fn repaired(lines: [u8], merges_gmail: Bool, is_open: Bool) -> List<List<u8>> {
   }
 
   kept
+}
+
+// Whether `line` starts a field that no survivor keeps.
+fn is_removed(line: [u8], merges_gmail: Bool) -> Bool {
+  is_replaced(line) or (merges_gmail and starts_field(line, gmail_name))
 }
