@@ -22,3 +22,14 @@ pub fn joined(lines: [List<u8>]) -> List<u8> {
 
   text
 }
+
+// Returns where each "From " line starts, apart from the first line.
+pub fn from_lines(text: [u8]) -> List<Size> {
+  var starts = List<Size>(), at: Size = 0
+  while text[at..].find_bytes("\nFrom ") is some(offset) {
+    at += offset + 1
+    starts.push(at)
+  }
+
+  starts
+}

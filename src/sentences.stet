@@ -2,6 +2,7 @@
 // take it for a separator, so it's shown "from" there, and the F is put back afterwards. Quoting
 // the line instead would make a Content-Length wrong.
 import extra/mime
+import ./lines { from_lines }
 
 // `text` has to include the rest of its first paragraph.
 pub fn starts_with_sentence(text: [u8]) -> Bool {
@@ -31,18 +32,16 @@ spec fn is_hidden_copy(text: [u8], original: [u8]) -> Bool {
 pub fn hide(edit text: [u8]) {
   claim is_hidden_copy(text, old text)
 
-  var at = 0
-  while text[at..].find_bytes("\nFrom ") is some(offset) {
-    at += offset + 1
+  for at in from_lines(text) {
     if starts_with_sentence(text[at..]) { text[at] = 'f' }
   }
 }
 
-// Undoes `hide` in the message that was read from `entry`. It has the lines after the separator,
+// Undoes `hide` in the message that was read from `stored`. It has the lines after the separator,
 // but some of them may have lost a >.
-pub fn put_back(edit message: [u8], entry: [u8]) {
+pub fn put_back(edit message: [u8], stored: [u8]) {
   var at = 0
-  for line in (entry.cut('\n').1 else []).split('\n') {
+  for line in (stored.cut('\n').1 else []).split('\n') {
     if line.starts_with("From ") { message[at] = 'F' }
     size = message[at..].find('\n') else break
     at += size + 1

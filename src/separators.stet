@@ -1,10 +1,11 @@
-// Finds the separators that extra/mbox takes for body, such as "From root". The message after one
-// would be joined to the message before it, and be dropped with that one if it's a duplicate.
-// Nor does extra/mbox end a separator at a lone CR, so it would lose the message after that.
+// Splits what extra/mbox read as one message at the separators that it takes for body, such as
+// "From root". The message after one would be joined to the message before it, and be dropped with
+// that one if it's a duplicate. Here `stored` is always bytes as their file has them, and `hidden`
+// is a copy of those with its sentences hidden.
 import extra/mbox
 import extra/mime
 import ./header
-import ./lines { line_breaks, without_lone_crs }
+import ./lines { from_lines, line_breaks, without_lone_crs }
 import ./sentences
 
 pub data Message {
@@ -16,109 +17,78 @@ pub data Message {
 
 pub type Messages = List<Message> where it.size > 0
 
-pub data CrLineEndings {}
+// Why a file's messages can't be read.
+pub table Refusal | reason: Str {
+  not_mbox        | "not an mbox file"
+  cr_separator    | "has messages whose lines end in CR alone"
+}
 
-// Returns the messages in `stored`, which is the part of a file that extra/mbox read as `found`,
-// with its sentences hidden. They're hidden from this search too, and then put back.
+// One message's part of a file, from its separator on.
+data Entry {
+  stored: [u8],
+  from_lines: List<Size> = [],  // where each "From " line after the separator starts
+  length_end: Size = 0,         // where its Content-Length ends, if it has one that's believed
+}
+
+// Returns the messages in `stored`, which extra/mbox read as `found`, with its sentences hidden.
 pub fn split(stored: [u8], take found: mbox.Message) -> Messages {
-  original = stored.trim_start()
-  if runs_past_cr(original) { fail CrLineEndings {} }
-  if not original.contains("\nFrom ") { return [message_of(found, may_hide_another: false)] }
+  entries = entries_in(stored.trim_start())
+  if entries.any(has_cr_separator) { fail Refusal.cr_separator }
+  if entries.size == 1 { return [message_of(entries[0], found)] }
 
-  var hidden = copy original
-  sentences.hide(edit hidden)
-  if next_separator(hidden) is none { return [finished(found, hidden, original)] }
-
-  var messages = List<Message>(), at = 0
-  while at < hidden.size {
-    end = if next_separator(hidden[at..]) is some(size) { at + size } else { hidden.size }
-    messages.push(finished(parse_entry(hidden[at..end]), hidden[at..end], original[at..end]))
-    at = end
-  }
-
+  var messages = entries.map(entry => message_of(entry, parse_entry(entry)))
   messages[0].sender = found.sender
   messages[0].received_at = found.received_at
   messages
 }
 
-// `message` was read from `hidden`, which is `entry` with its sentences hidden.
-fn finished(take message: mbox.Message, hidden: [u8], entry: [u8]) -> Message {
-  if runs_past_cr(entry) { fail CrLineEndings {} }
+// A new entry starts at each "From " line that has a blank line before it and a header after it,
+// unless it's a sentence or is within a Content-Length.
+fn entries_in(stored: [u8]) -> List<Entry> {
+  starts = from_lines(stored)
+  if starts.is_empty() { return [Entry { stored }] }  // Most messages need no more than this.
 
-  length_end = end_by_length(hidden) else 0
-  var may_hide_another = false
-  for at in from_lines(entry) {
-    if at >= length_end {
-      if is_cr_separator(entry, at) { fail CrLineEndings {} }
-    } else if follows_blank(entry, at)
-        and (heads_mail(entry[at..]) or heads_mail(line_in_lfs(entry[at..]))) {
-      may_hide_another = true
+  var hidden = copy stored
+  sentences.hide(edit hidden)
+  var entries = List<Entry>(), start: Size = 0, inside = List<Size>()
+  var length_end = end_by_length(hidden) else 0
+  for at in starts {
+    is_body = at < start + length_end or not hidden[at..].starts_with("From ")
+    if is_body or not (follows_blank(hidden, at) and heads_mail(hidden[at..])) {
+      inside.push(at - start)
+      continue
     }
+
+    entries.push(Entry { stored: stored[start..at], from_lines: inside, length_end })
+    (start, inside, length_end) = (at, [], end_by_length(hidden[at..]) else 0)
   }
 
-  sentences.put_back(edit message.bytes, entry)
-  message_of(message, may_hide_another)
+  entries.push(Entry { stored: stored[start..], from_lines: inside, length_end })
+  entries
 }
 
-fn message_of(take found: mbox.Message, may_hide_another: Bool) -> Message {
+// Reads an entry as extra/mbox would if its separator were of the usual kind, and so with its
+// sentences hidden. The separator's first word is taken for the sender.
+fn parse_entry(entry: Entry) -> mbox.Message {
+  (separator, some(rest)) = entry.stored.cut('\n') else panic("a header follows its separator")
+  var hidden = concat(["From -\n", rest])
+  if not entry.from_lines.is_empty() { sentences.hide(edit hidden) }
+  messages = mbox.parse(hidden) catch _ { panic("it starts with a separator") }
+  [message] = messages else panic("an entry holds one message")
+  mbox.Message { bytes: message.bytes, sender: (separator.words().get(1) else []).utf8_lossy() }
+}
+
+// Returns the message that was read from `entry` as `found`, with its sentences put back.
+fn message_of(entry: Entry, take found: mbox.Message) -> Message {
+  if not entry.from_lines.is_empty() { sentences.put_back(edit found.bytes, entry.stored) }
   mbox.Message { bytes, sender, received_at } = take found
-  Message { bytes, sender, received_at, may_hide_another }
+  Message { bytes, sender, received_at, may_hide_another: length_may_hide_another(entry) }
 }
-
-// Returns where each "From " line starts, apart from the first line.
-fn from_lines(entry: [u8]) -> List<Size> {
-  var starts = List<Size>(), at: Size = 0
-  while entry[at..].find_bytes("\nFrom ") is some(offset) {
-    at += offset + 1
-    starts.push(at)
-  }
-
-  starts
-}
-
-// Whether `text` starts with a "From " line that has more than white space between a CR and its LF.
-pub fn runs_past_cr(text: [u8]) -> Bool {
-  text.starts_with("From ")
-    and text.cut('\n').0.cut('\r') is (_, some(after))
-    and not after.trim().is_empty()
-}
-
-// Whether the "From " line at `at` ends in a lone CR, and would start a message if CRs were LFs.
-fn is_cr_separator(entry: [u8], at: Size) -> Bool {
-  if not runs_past_cr(entry[at..]) { return false }
-  lines = line_in_lfs(entry[at..])
-  if sentences.starts_with_sentence(lines) { return false }
-  starts_with_usual(lines) or (follows_blank(entry, at) and heads_mail(lines))
-}
-
-// Returns `text` up to its first LF, with an LF in place of each CR.
-fn line_in_lfs(text: [u8]) -> List<u8> { without_lone_crs(text.cut('\n').0) }
 
 // Whether the first line of `text` has a form that extra/mbox takes for a separator.
 pub fn starts_with_usual(text: [u8]) -> Bool {
   line = text[..text.find_in(line_breaks) else text.size]
   (not mbox.parse(line).is_empty()) catch _ { false }
-}
-
-// Reads one message, whose separator may have any form. Its first word is taken for the sender.
-fn parse_entry(entry: [u8]) -> mbox.Message {
-  (separator, some(rest)) = entry.cut('\n') else panic("a header follows its separator")
-  messages = mbox.parse(concat(["From -\n", rest])) catch _ { panic("it starts with a separator") }
-  [message] = messages else panic("an entry holds one message")
-  mbox.Message { bytes: message.bytes, sender: (separator.words().get(1) else []).utf8_lossy() }
-}
-
-// Returns where a second message starts in `stored`. That's at a "From " line that has a blank line
-// before it and a header after it.
-fn next_separator(stored: [u8]) -> Size? {
-  var at = end_by_length(stored) else 0
-  while stored[at..].find_bytes("From ") is some(offset) {
-    at += offset
-    if follows_blank(stored, at) and heads_mail(stored[at..]) { return at }
-    at += "From ".size
-  }
-
-  none
 }
 
 fn follows_blank(stored: [u8], at: Size) -> Bool {
@@ -150,3 +120,43 @@ fn is_between_messages(rest: [u8]) -> Bool {
   next = rest.strip_prefix("\r\n") else rest.strip_prefix("\n") else rest
   next.is_empty() or next.starts_with("From ")
 }
+
+// Whether its Content-Length takes in what looks like another message, even one in lone CRs.
+fn length_may_hide_another(entry: Entry) -> Bool {
+  entry.from_lines.any(at => {
+    text = entry.stored[at..]
+    at < entry.length_end
+      and follows_blank(entry.stored, at)
+      and (heads_mail(text) or heads_mail(line_in_lfs(text)))
+  })
+}
+
+// extra/mbox doesn't end a separator at a lone CR, so it would lose the message after one. Within a
+// Content-Length, such a line is only warned of.
+fn has_cr_separator(entry: Entry) -> Bool {
+  runs_past_cr(entry.stored)
+    or entry.from_lines.any(at => at >= entry.length_end and is_cr_separator(entry.stored, at))
+}
+
+// Why extra/mbox found no separator at the start of a file. It may just not have found its end.
+pub fn refusal_of_start(stored: [u8]) -> Refusal {
+  if runs_past_cr(stored.trim_start()) { :cr_separator } else { :not_mbox }
+}
+
+// Whether the "From " line at `at` ends in a lone CR, and would start a message if CRs were LFs.
+fn is_cr_separator(stored: [u8], at: Size) -> Bool {
+  if not runs_past_cr(stored[at..]) { return false }
+  lines = line_in_lfs(stored[at..])
+  if sentences.starts_with_sentence(lines) { return false }
+  starts_with_usual(lines) or (follows_blank(stored, at) and heads_mail(lines))
+}
+
+// Whether `text` starts with a "From " line that has more than white space between a CR and its LF.
+fn runs_past_cr(text: [u8]) -> Bool {
+  text.starts_with("From ")
+    and text.cut('\n').0.cut('\r') is (_, some(after))
+    and not after.trim().is_empty()
+}
+
+// Returns `text` up to its first LF, with an LF in place of each CR.
+fn line_in_lfs(text: [u8]) -> List<u8> { without_lone_crs(text.cut('\n').0) }

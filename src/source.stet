@@ -60,7 +60,7 @@ pub fn Source.next(edit self) -> Message? {
     start = @reader.offset()
     found = try @find_next()
     stored = @stored[start - @stored_from..@reader.offset() - @stored_from]
-    @waiting = Deque.of(separators.split(stored, found) catch _ { fail in_crs(@input) })
+    @waiting = Deque.of(separators.split(stored, found) catch e { fail refused(@input, e) })
   }
 
   mended(try @waiting.pop_front())
@@ -118,8 +118,7 @@ fn Source.find_next(edit self) -> mbox.Message? {
     fail match e {
       io.Error { reason: :busy, .. } => changed(@input)  // It got shorter while it was open.
       io.Error(error) => unreadable(@input, error)
-      mbox.FormatError(_) if separators.runs_past_cr(@stored.trim_start()) => in_crs(@input)
-      mbox.FormatError(_) => BadInput { name: @input.name, reason: "not an mbox file" }
+      mbox.FormatError(_) => refused(@input, separators.refusal_of_start(@stored))
       mbox.TooLargeError(_) => panic("messages have no size limit")
     }
   }
@@ -132,8 +131,8 @@ pub fn changed(input: Input) -> BadInput {
   BadInput { name: input.name, reason: "changed during the merge" }
 }
 
-fn in_crs(input: Input) -> BadInput {
-  BadInput { name: input.name, reason: "has messages whose lines end in CR alone" }
+fn refused(input: Input, refusal: separators.Refusal) -> BadInput {
+  BadInput { name: input.name, reason: refusal.reason }
 }
 
 pub fn unreadable(input: Input, error: io.Error) -> BadInput {
