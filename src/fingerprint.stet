@@ -5,6 +5,7 @@ import system
 import extra/mime
 import ./header
 import ./lines { line_breaks, without_lone_crs }
+import ./quoted_printable
 
 // Problems can be ignored, because whatever isn't parsed into parts is hashed as it was sent.
 const limits = mime.Limits { max_header_bytes: system.no_limit }
@@ -15,12 +16,11 @@ const max_encoded_depth = 8
 // `message` includes the header, which says how the body is encoded.
 pub fn of_body(message: [u8]) -> [u8; 32] {
   fields = mime.Headers.parse(message).raw
-  body = message[fields.size..]
-  if not has_cr_line_endings(body) { return of_parts(message) }
+  body = with_lf_endings(message[fields.size..]) else return of_parts(message)
 
   // Without a blank line, the body's new lines could be taken for more of the header.
   blank = if header.has_blank_line(fields) { "" } else { "\n" }
-  of_parts(concat([fields, blank, without_lone_crs(body)]))
+  of_parts(concat([fields, blank, body]))
 }
 
 fn of_parts(message: [u8]) -> [u8; 32] {
@@ -29,28 +29,18 @@ fn of_parts(message: [u8]) -> [u8; 32] {
   hash.digest()
 }
 
-// extra/mime wouldn't take a lone CR for the end of a boundary, or of a soft line break.
-fn has_cr_line_endings(text: [u8]) -> Bool {
-  text.has('\r')
+// Returns `text` with an LF for each lone CR, or none if it has none or is binary. extra/mime
+// wouldn't take a lone CR for the end of a boundary, or of a soft line break.
+fn with_lf_endings(text: [u8]) -> List<u8>? {
+  has_cr_endings = text.has('\r')
     and not text.has(0)
     and text.split('\n').any(line => (line.strip_suffix("\r") else line).has('\r'))
+  if has_cr_endings { without_lone_crs(text) } else { none }
 }
 
 // `depth` is how many encoded messages this part is inside.
 fn add_body(edit hash: Sha256, message: [u8], part: mime.Part, depth: Int) {
-  if part.parts.is_empty() {
-    is_attached = is_encoded_message(part) and depth < max_encoded_depth
-    match decoded(part, is_attached) {
-      some(content) if is_attached => {
-        text = if has_cr_line_endings(content) { without_lone_crs(content) } else { content }
-        add_attached(edit hash, text, depth + 1)
-      }
-      some(content) => add_piece(edit hash, content)
-      none => add_piece(edit hash, part.body)
-    }
-
-    return
-  }
+  if part.parts.is_empty() { return add_single_part(edit hash, part, depth) }
 
   // The boundaries, the text around them and the parts' own headers all belong to the body.
   var at = part.body_start
@@ -62,6 +52,17 @@ fn add_body(edit hash: Sha256, message: [u8], part: mime.Part, depth: Int) {
   }
 
   add_piece(edit hash, message[at..part.end])
+}
+
+fn add_single_part(edit hash: Sha256, part: mime.Part, depth: Int) {
+  if is_encoded_message(part) and depth < max_encoded_depth {
+    if decoded_message(part) is some(inner) { return add_attached(edit hash, inner, depth + 1) }
+  } else if decoded(part) is some(content) {
+    return add_piece(edit hash, content)
+  }
+
+  // What can't be decoded is compared as it was sent.
+  add_piece(edit hash, part.body)
 }
 
 // extra/mime only looks inside an attached message that has no transfer encoding.
@@ -127,64 +128,25 @@ fn after_encoding(value: [u8]) -> [u8] {
 }
 
 // Returns none if decoding would skip some of the body, since two messages may differ just there.
-fn decoded(part: mime.Part, is_attached: Bool) -> List<u8>? {
+fn decoded(part: mime.Part) -> List<u8>? {
   match part.headers.transfer_encoding() {
     // These keep whatever they can't decode.
     :identity | :unknown => part.decoded_body_lossy()
-    :quoted_printable => from_quoted_printable(part, is_attached)
+    :quoted_printable => quoted_printable.decode_content(part)
     :uuencode if not is_only_uuencoded(part.body) => none
     :base64 | :uuencode => part.decoded_body_strict() catch _ { return none }
   }
 }
 
-// In text, =0D just before a line's end is part of that ending, even if it's stored as CR LF.
-fn from_quoted_printable(part: mime.Part, is_attached: Bool) -> List<u8> {
-  exact = part.decoded_body_lossy()
-  if not exact.contains("\r\r\n") or (exact.has(0) and not is_attached) { return exact }
-
-  (text, cuts) = without_doubled_crs(part.body)
-  if not text.has(0) { return text }
-
-  // It's an attached message, whose binary parts get their CRs back.
-  binary = binary_bodies(mime.parse(text, limits).0)
-  var mixed = List<u8>(), done: Size = 0
-  for at in cuts {
-    next = binary.partition_point(((_, end)) => end <= at)
-    if binary.get(next) is some((start, _)) and start <= at {
-      mixed.extend(text[done..at])
-      mixed.push('\r')
-      done = at
-    }
+// Returns the message that an encoded part holds, ready to be parsed.
+fn decoded_message(part: mime.Part) -> List<u8>? {
+  message = if part.headers.transfer_encoding() == :quoted_printable {
+    quoted_printable.decode_message(part, limits)
+  } else {
+    try decoded(part)
   }
 
-  mixed + text[done..]
-}
-
-// Decodes quoted-printable, but leaves out a CR that comes just before a stored CR LF. Also returns
-// where in the result each of those was.
-fn without_doubled_crs(body: [u8]) -> (List<u8>, List<Size>) {
-  var text = List<u8>(), cuts = List<Size>(), rest = body
-  while not rest.is_empty() {
-    line = rest.first_items(rest.find_or_end('\n') + 1)
-    rest = rest[line.size..]
-    var decoder = mime.Decoder.new(:quoted_printable)
-    decoder.push(line, edit text)
-    decoder.end_lossy(edit text)
-
-    is_soft_break = line.trim_end().ends_with("=")
-    if line.ends_with("\r\n") and not is_soft_break and text.ends_with("\r\r\n") {
-      _ = text.remove(text.size - 3)
-      cuts.push(text.size - 2)
-    }
-  }
-
-  (text, cuts)
-}
-
-// Returns where each body that holds a NUL starts and ends, in order.
-fn binary_bodies(part: mime.Part) -> List<(Size, Size)> {
-  if not part.parts.is_empty() { return part.parts.flat_map(binary_bodies) }
-  if part.body.has(0) { [(part.body_start, part.end)] } else { [] }
+  with_lf_endings(message) else message
 }
 
 // The decoder skips any text before the `begin` line, even if that text starts with "begin" too,
