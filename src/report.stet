@@ -1,4 +1,5 @@
-// The report of which copies were dropped, and where each one went.
+// All that the program tells its user: the report of which copies were dropped and where each one
+// went, and then any warnings, or else an error.
 import io
 import printf
 import ./checks { Output, Plan }
@@ -6,11 +7,23 @@ import ./collapse { Fate, Identity, survivor_count }
 import ./mailboxes { Survey, start_of }
 import ./tally { Tally }
 
+pub const program_name = "mboxmerge"
+
 // A message's mailbox, by its index, and its number there, which starts at 1.
 data Place { mailbox: Size, number: Size }
 
 // `at` is the dropped copy's position among all the input messages.
 data Duplicate { at: Size, place: Place, survivor: Place, output_number: Size, is_different: Bool }
+
+// A report's parts, in order. Each listed copy is only put into words as it's written.
+data Report { listed: List<Duplicate>, counts: Text, totals: Text }
+
+fn whole_report(survey: Survey, fates: [Fate]) -> Report {
+  require fates.size == survey.messages.size
+
+  dropped = duplicates(survey, fates)
+  Report { counts: counts(survey, fates), totals: totals(fates.size, dropped), listed: dropped }
+}
 
 // Prints a line for each dropped copy, in the order of the input, and then the totals. If Gmail's
 // labels were merged, the survivors' keywords and flags are counted in between. If the whole report
@@ -29,26 +42,27 @@ pub fn print(survey: Survey, fates: [Fate], is_saved: Bool) {
   }
 
   // A dropped copy whose body differs from its survivor's is never left out.
-  claim before print_lines(_, listed, _, _) {
+  claim before print_lines(_, report) {
     every at, fate in fates {
       if fate is :merged_into(first)
           and first < fates.size
           and survey.messages[at].fingerprint != survey.messages[first].fingerprint {
-        any duplicate in listed { duplicate.at == at and duplicate.is_different }
+        any duplicate in report.listed { duplicate.at == at and duplicate.is_different }
       }
     }
   }
 
-  var listed = duplicates(survey, fates)
-  summed = totals(fates.size, listed)
-  if is_saved { listed.retain(duplicate => duplicate.is_different) }
-  print_lines(survey, listed, counts(survey, fates), summed)
+  var report = whole_report(survey, fates)
+  if is_saved { report.listed.retain(duplicate => duplicate.is_different) }
+  print_lines(survey, report)
 }
 
-fn print_lines(survey: Survey, listed: [Duplicate], counted: Str, summed: Str) {
-  claim if succeeds { io.printed() == listing(survey, listed) + counted + summed }
+fn print_lines(survey: Survey, report: Report) {
+  claim if succeeds {
+    io.printed() == listing(survey, report.listed) + report.counts + report.totals
+  }
 
-  io.with_stdout(add => write_lines(survey, listed, counted, summed, add))
+  io.with_stdout(add => write_lines(survey, report, add))
 }
 
 // Saves the whole report, or else leaves `file` as it was.
@@ -62,59 +76,53 @@ pub fn save(file: Output, plan: Plan, survey: Survey, fates: [Fate]) {
   }
 
   // It's written once, from just what `print` prints when there's no saved report.
-  claim before write_lines(described, listed, counted, summed, _) {
+  claim before write_lines(described, report, _) {
     not write_lines called and any duplicates(surveyed, decided) returned dropped {
       identical(surveyed, survey)
         and identical(decided, fates)
         and identical(described, survey)
-        and listed == dropped
-        and counted == counts(survey, fates)
-        and summed == totals(fates.size, dropped)
+        and report.listed == dropped
+        and report.counts == counts(survey, fates)
+        and report.totals == totals(fates.size, dropped)
     }
   }
 
   claim if succeeds { write_lines returned _ and io.save_with returned _ }
 
-  dropped = duplicates(survey, fates)
+  report = whole_report(survey, fates)
   checks.before_writing_report(file, plan)
   io.save_with(file.path, add => {
     // The file is only replaced if this closure succeeds, and so only after its check.
     claim if succeeds { checks.before_keeping_report(file, plan) returned _ }
 
-    write_lines(survey, dropped, counts(survey, fates), totals(fates.size, dropped), add)
+    write_lines(survey, report, add)
     checks.before_keeping_report(file, plan)
   })
 }
 
-fn write_lines(
-  survey: Survey,
-  listed: [Duplicate],
-  counted: Str,
-  summed: Str,
-  add: fn([u8]) fails io.Error,
-) {
+fn write_lines(survey: Survey, report: Report, add: fn([u8]) fails io.Error) {
   // Each line is written once, in order, and nothing else is.
   claim before write_text(text, _) {
     spec at = write_text.calls.size
-    if at < listed.size {
-      text == line(survey, listed[at]).bytes
+    if at < report.listed.size {
+      text == line(survey, report.listed[at]).bytes
     } else {
-      text == if at == listed.size { counted.bytes } else { summed.bytes }
+      text == if at == report.listed.size { report.counts.bytes } else { report.totals.bytes }
     }
   }
 
   claim if succeeds {
-    write_text.calls.size == listed.size + 2 and write_text never failed
+    write_text.calls.size == report.listed.size + 2 and write_text never failed
   }
 
-  for at, duplicate in listed {
+  for at, duplicate in report.listed {
     invariant write_text.calls.size == at and write_text never failed
 
     write_text(line(survey, duplicate), add)
   }
 
-  write_text(counted, add)
-  write_text(summed, add)
+  write_text(report.counts, add)
+  write_text(report.totals, add)
 }
 
 // Every write has to go through here, since a claim can't name the calls of `add`.
