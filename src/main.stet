@@ -102,20 +102,11 @@ fn run(options: Options) {
     fail ReportLost { reason: "{e.reason}" }
   }
 
-  report.warn_of_lengths(survey)
-  if not options.gmail { warn_of_labels(survey) }
+  report.print_warnings(survey)
 }
 
 fn output_to(file: cli.File, may_replace: Bool) -> Output {
   Output { name: file.text(), path: file.path(), may_replace }
-}
-
-fn warn_of_labels(survey: Survey) {
-  count = survey.messages.count(message => message.has_gmail_field)
-  if count == 0 { return }
-  io.print_error(
-    "mboxmerge: Gmail labels on {count} of the messages were not merged (--gmail merges them)"
-  )
 }
 
 // Whether the plan has the merged file that was named, and the inputs that were surveyed.
@@ -132,10 +123,6 @@ spec fn was_decided(survey: Survey, fates: [Fate]) -> Bool {
     }
 }
 
-fn report_error(exit_code: u8, message: Str) -> u8 {
-  io.report(exit_code, "mboxmerge: {system.unquoted_line(message)}")
-}
-
 fn main() -> u8 {
   // There's one merge, of what the command line names.
   claim before run(options) {
@@ -146,14 +133,17 @@ fn main() -> u8 {
   claim if result == 0 { run never failed }
 
   system.private_file_modes()  // The merged file is mail, which other users shouldn't read.
-  options = cli.read<Options>("mboxmerge") catch e { return cli.report(e) }
+  options = cli.read<Options>(report.program_name) catch e { return cli.report(e) }
   run(options) catch failure {
     return match failure {
-      BadInput(bad) => report_error(exit_refused, "{bad.name}: {bad.reason}")
-      BadOutput(bad) => report_error(exit_refused, "{bad.name}: {bad.refusal.message}")
-      io.Error(error) => report_error(exit_not_saved, "can't save {error.unquoted()}")
+      BadInput(bad) => report.print_error(exit_refused, "{bad.name}: {bad.reason}")
+      BadOutput(bad) => report.print_error(exit_refused, "{bad.name}: {bad.refusal.message}")
+      io.Error(error) => report.print_error(exit_not_saved, "can't save {error.unquoted()}")
       ReportLost(lost) => {
-        report_error(exit_report_lost, "the merge is saved, but not all its report: {lost.reason}")
+        report.print_error(
+          exit_report_lost,
+          "the merge is saved, but not all its report: {lost.reason}",
+        )
       }
     }
   }

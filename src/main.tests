@@ -107,3 +107,9 @@ test "every input is merged, in the order named, even past an empty one" with sc
     expect read_file("out") == x + entry("Status: R\n", "y\n") + z
   })
 }
+
+test "a file's name can't pass for a log's record or another line in an error" with scenarios {
+  with_files([], () => {
+    expect run_command("-o out '\{\"a\nb'") == refusal(2, `\x7b"a\x0ab: no such file or folder`)
+  })
+}

@@ -2,12 +2,16 @@
 // went, and then any warnings, or else an error.
 import io
 import printf
+import system
 import ./checks { Output, Plan }
 import ./collapse { Fate, Identity, survivor_count }
 import ./mailboxes { Survey, start_of }
 import ./tally { Tally }
 
 pub const program_name = "mboxmerge"
+
+// How each warning and error starts.
+const prefix = "{program_name}: "
 
 // A message's mailbox, by its index, and its number there, which starts at 1.
 data Place { mailbox: Size, number: Size }
@@ -128,16 +132,6 @@ fn write_lines(survey: Survey, report: Report, add: fn([u8]) fails io.Error) {
 // Every write has to go through here, since a claim can't name the calls of `add`.
 fn write_text(text: [u8], add: fn([u8]) fails io.Error) { add(text) }
 
-// Warns of each copy, written or dropped, whose Content-Length may hide another message.
-pub fn warn_of_lengths(survey: Survey) {
-  for at, place in places_of(survey) {
-    if not survey.messages[at].may_hide_another { continue }
-    io.print_error(
-      "mboxmerge: {describe(survey, place)}: its Content-Length may hide another message"
-    )
-  }
-}
-
 spec fn listing(survey: Survey, dropped: [Duplicate]) -> [u8] {
   dropped.flat_map(duplicate => line(survey, duplicate).bytes)
 }
@@ -250,4 +244,27 @@ fn totals(read_count: Size, dropped: [Duplicate]) -> Text {
   different = dropped.count(duplicate => duplicate.is_different)
   warning = if different > 0 { " ({different} with a different body)" } else { "" }
   "{read_count} read, {read_count - dropped.size} written, {dropped.size} dropped{warning}\n"
+}
+
+// Warns of each copy, written or dropped, whose Content-Length may hide another message, and then
+// of any labels that weren't merged.
+pub fn print_warnings(survey: Survey) {
+  for at, place in places_of(survey) {
+    if survey.messages[at].may_hide_another {
+      warn("{describe(survey, place)}: its Content-Length may hide another message")
+    }
+  }
+
+  if survey.merges_gmail { return }
+  count = survey.messages.count(message => message.has_gmail_field)
+  if count > 0 {
+    warn("Gmail labels on {count} of the messages were not merged (--gmail merges them)")
+  }
+}
+
+fn warn(message: Str) { io.print_error(prefix + message) }
+
+// Returns `exit_code`.
+pub fn print_error(exit_code: u8, message: Str) -> u8 {
+  io.report(exit_code, "{system.unquoted_line(prefix)}{system.unquoted_line(message)}")
 }
