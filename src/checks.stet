@@ -162,7 +162,12 @@ fn check_merged_is_no_leftover(report: Output, merged: Output) {
     }
   }
 
-  for leftover in leftovers.of_save(report.path) {
+  found = leftovers.of_save(report.path)
+  for done, leftover in found {
+    invariant every earlier in found[..done] {
+      io.is_same_file(merged.path, earlier) returned false
+    }
+
     if io.is_same_file(merged.path, leftover) {
       fail WouldRemoveMerged { reason: would_remove(report, leftover) }
     }
