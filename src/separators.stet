@@ -32,7 +32,13 @@ data Entry {
 
 // Returns the messages in `stored`, which extra/mbox read as `found`, with its sentences hidden.
 pub fn split(stored: [u8], take found: mbox.Message) -> Messages {
-  entries = entries_in(stored.trim_start())
+  // Most messages have no other "From " line, and it's quicker not to search those.
+  whole = Entry { stored: stored.trim_start() }
+  if not whole.stored.contains("\nFrom ") and not has_cr_separator(whole) {
+    return [message_of(whole, found)]
+  }
+
+  entries = entries_in(whole.stored)
   if entries.any(has_cr_separator) { fail Refusal.cr_separator }
   if entries.size == 1 { return [message_of(entries[0], found)] }
 
@@ -45,14 +51,11 @@ pub fn split(stored: [u8], take found: mbox.Message) -> Messages {
 // A new entry starts at each "From " line that has a blank line before it and a header after it,
 // unless it's a sentence or is within a Content-Length.
 fn entries_in(stored: [u8]) -> List<Entry> {
-  starts = from_lines(stored)
-  if starts.is_empty() { return [Entry { stored }] }  // Most messages need no more than this.
-
   var hidden = copy stored
   sentences.hide(edit hidden)
   var entries = List<Entry>(), start: Size = 0, inside = List<Size>()
   var length_end = end_by_length(hidden) else 0
-  for at in starts {
+  for at in from_lines(stored) {
     is_body = at < start + length_end or not hidden[at..].starts_with("From ")
     if is_body or not (follows_blank(hidden, at) and heads_mail(hidden[at..])) {
       inside.push(at - start)
@@ -73,9 +76,10 @@ fn parse_entry(entry: Entry) -> mbox.Message {
   (separator, some(rest)) = entry.stored.cut('\n') else panic("a header follows its separator")
   var hidden = concat(["From -\n", rest])
   if not entry.from_lines.is_empty() { sentences.hide(edit hidden) }
-  messages = mbox.parse(hidden) catch _ { panic("it starts with a separator") }
-  [message] = messages else panic("an entry holds one message")
-  mbox.Message { bytes: message.bytes, sender: (separator.words().get(1) else []).utf8_lossy() }
+  var messages = mbox.parse(hidden) catch _ { panic("it starts with a separator") }
+  if messages.size != 1 { panic("an entry holds one message") }
+  bytes = replace(edit messages[0].bytes, [])
+  mbox.Message { bytes, sender: (separator.words().get(1) else []).utf8_lossy() }
 }
 
 // Returns the message that was read from `entry` as `found`, with its sentences put back.
